@@ -1,0 +1,117 @@
+// What stands on the hill: the old stairs, and whatever the player has added to them.
+import ./hill { Building, Site }
+import ./routes { Climb }
+
+pub type Piece =
+  | flight(lower: Site, upper: Site)
+  | landing(site: Site)
+  | door(building: Building, site: Site)
+  | bench(site: Site)
+
+// `cost` is in stones.
+pub table Kind | cost: Int {
+  flight       | 2
+  landing      | 1
+  door         | 3
+  bench        | 2
+}
+
+pub fn Piece.kind(self) -> Kind {
+  match self {
+    :flight(_, _) => :flight
+    :landing(_) => :landing
+    :door(_, _) => :door
+    :bench(_) => :bench
+  }
+}
+
+// The landings that this piece can't stand without.
+pub fn Piece.footings(self) -> List<Site> {
+  match self {
+    :flight(lower, upper) => [lower, upper]
+    :landing(_) => []
+    :door(_, site) | :bench(site) => [site]
+  }
+}
+
+// Everything that the hill has room for.
+pub const all_pieces: List<Piece> = hill.flights.map(it => Piece.flight(it.lower, it.upper))
+  + hill.sites.map(site => Piece.landing(site))
+  + Building.all.flat_map(building => building.sides().map(site => Piece.door(building, site)))
+  + hill.sites.map(site => Piece.bench(site))
+
+const old_flights: List<(Site, Site)> = [
+  (22, 33), (24, 33), (33, 44), (44, 55), (44, 53), (53, 64), (64, 73),
+  (26, 35), (35, 46), (31, 40), (40, 51), (51, 62),
+]
+
+// The old stairs were here before the player, and can't be taken down.
+fn is_old(piece: Piece) -> Bool {
+  match piece {
+    :flight(lower, upper) => old_flights.has((lower, upper))
+    :landing(site) => Building.all.any(building => building.front == site)
+      or old_flights.any(((lower, upper)) => site == lower or site == upper)
+    else => false
+  }
+}
+
+pub type Village { pub readonly built: List<Piece> = [] }
+  // Nothing is ever left hanging in the air.
+  claim every piece in @built {
+    every site in piece.footings() { is_old(:landing(site)) or @built.has(:landing(site)) }
+  }
+
+pub fn Village.new() -> Village { Village {} }
+
+pub fn Village.has(self, piece: Piece) -> Bool { is_old(piece) or @built.has(piece) }
+
+pub fn Village.cost(self) -> Int { @built.sum(piece => piece.kind().cost) }
+
+pub fn Village.has_room_for(self, piece: Piece) -> Bool {
+  all_pieces.has(piece) and not @has(piece) and piece.footings().all(site => @has(:landing(site)))
+}
+
+// Returns the village with one more piece, if that can stand there.
+pub fn Village.adding(self, piece: Piece) -> Village? {
+  if not @has_room_for(piece) { return none }
+  Village { built: @built + [piece] }
+}
+
+// Returns the village without a piece. A landing takes all that stands on it down too.
+pub fn Village.removing(self, piece: Piece) -> Village {
+  claim not result.built.has(piece)
+
+  Village { built: @built.filter(other => other != piece and not falls_with(other, piece)) }
+}
+
+fn falls_with(piece: Piece, support: Piece) -> Bool {
+  support is :landing(site) and not is_old(support) and piece.footings().has(site)
+}
+
+// The landings that a building opens onto.
+pub fn Village.doors(self, building: Building) -> List<Site> {
+  [building.front] + building.sides().filter(site => @has(:door(building, site)))
+}
+
+// Each standing flight, in both directions. They come in the hill's order and not in the order of
+// building, so two villages with the same pieces settle a tie between routes in the same way.
+pub fn Village.stairs(self) -> List<Climb> {
+  var climbs = List<Climb>()
+  for it in hill.flights {
+    if not @has(:flight(it.lower, it.upper)) { continue }
+    climbs.push(Climb { from: it.lower, to: it.upper, steps: it.steps })
+    climbs.push(Climb { from: it.upper, to: it.lower, steps: it.steps })
+  }
+
+  climbs
+}
+
+// Builds each piece that can stand, in order, and passes over the others.
+pub fn from_pieces(pieces: [Piece]) -> Village {
+  var village = Village()
+  for piece in pieces {
+    if village.adding(piece) is some(larger) { village = larger }
+  }
+
+  village
+}
