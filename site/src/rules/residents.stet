@@ -1,0 +1,31 @@
+// The people of the hillside, in the order that they move in.
+import ./hill { Building }
+
+// `pace` is the ticks that one step takes, so the baker takes three steps to the widow's two.
+pub table Resident | called: Str | pace: Int | home: Building {
+  baker            | "Bruno"     | 2         | :bakery
+  widow            | "Odile"     | 3         | :cottage
+  fisherman        | "Falco"     | 3         | :net_loft
+  painter          | "Ines"      | 4         | :studio
+  schoolgirl       | "Lulu"      | 1         | :ferry_house
+  postwoman        | "Pia"       | 2         | :post_office
+  captain          | "Emil"      | 5         | :lookout
+}
+
+pub table errands(resident: Resident) -> List<Building> {
+  :baker      => [:mill]
+  :widow      => [:chapel]
+  :fisherman  => [:market]
+  :painter    => [:cafe]
+  :schoolgirl => [:school]
+  :postwoman  => [:school, :cafe]
+  :captain    => [:market]
+}
+
+// A leg is the walk from one building of a round to the next.
+pub data Leg { from: Building, to: Building }
+
+pub fn Resident.legs(self) -> List<Leg> {
+  stops = [@home] + errands(self) + [@home]
+  List.filled_by(stops.size - 1, at => Leg { from: stops[at], to: stops[at + 1] })
+}
