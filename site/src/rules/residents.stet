@@ -29,3 +29,16 @@ pub fn Resident.legs(self) -> List<Leg> {
   stops = [@home] + errands(self) + [@home]
   List.filled_by(stops.size - 1, at => Leg { from: stops[at], to: stops[at + 1] })
 }
+
+// `first` is the one who moved in first.
+pub data Pair { first: Resident, second: Resident }
+
+// Every pair among the first `population` residents.
+pub fn pairs_among(population: Int) -> List<Pair> {
+  var pairs = List<Pair>()
+  for second in Resident.all[..population] {
+    for first in Resident.all[..Int(second)] { pairs.push(Pair { first, second }) }
+  }
+
+  pairs
+}

@@ -1,0 +1,137 @@
+// A game is the village, its clock, and the friendships that have formed so far.
+import ./meetings { meet_at, next_meeting }
+import ./residents { Pair, Resident }
+import ./rounds
+import ./timetable { Beat, Timetable }
+import ./village { Village }
+
+pub const ticks_per_day = 240
+
+pub fn day_of(tick: Int) -> Int { tick / ticks_per_day + 1 }
+
+// The stones that the player has to build with, in all. Each newcomer brings some more.
+pub table allowance(population: Int) -> Int {
+  0..=2 => 4
+  3     => 10
+  4     => 14
+  5     => 19
+  6     => 23
+  else  => 28
+}
+
+pub type Game {
+  pub readonly tick: Size,
+  pub readonly village: Village,
+  // There's one for each resident who has moved in, in that order.
+  pub readonly timetables: List<Timetable>,
+  meeting_counts: Map<Pair, Int>,
+  // The tick on which two strangers last met.
+  pub readonly last_introduction: Size,
+}
+  claim 2 <= @timetables.size <= Resident.all.size
+  // The player never owes stones.
+  claim @village.cost() <= allowance(@timetables.size)
+
+pub fn Game.new() -> Game {
+  standing = Village()
+  timetables: List<Timetable> = [moving_in(standing, :baker, 0), moving_in(standing, :widow, 0)]
+  Game { tick: 0, village: standing, timetables, meeting_counts: Map(), last_introduction: 0 }
+}
+
+fn moving_in(village: Village, resident: Resident, now: Size) -> Timetable {
+  rounds.plan(village, resident, now, rounds.at_home(resident))
+}
+
+pub fn Game.residents(self) -> List<Resident> { Resident.all[..@timetables.size] }
+pub fn Game.pairs(self) -> List<Pair> { residents.pairs_among(@timetables.size) }
+pub fn Game.timetable(self, resident: Resident) -> read Timetable { @timetables[Int(resident)] }
+pub fn Game.beat(self, resident: Resident) -> Beat { @timetable(resident).beat_at(@tick) }
+pub fn Game.stones_left(self) -> Int { allowance(@timetables.size) - @village.cost() }
+pub fn Game.times_met(self, pair: Pair) -> Int { @meeting_counts.get(pair) else 0 }
+pub fn Game.strangers(self) -> List<Pair> { @pairs().filter(pair => @times_met(pair) == 0) }
+
+// The tick of a pair's next meeting, or none if they'll never meet as things stand.
+pub fn Game.forecast(self, pair: Pair) -> Int? {
+  next_meeting(@timetable(pair.first), @timetable(pair.second), @tick)
+}
+
+pub fn Game.meet_at(self, pair: Pair, tick: Int) -> Bool {
+  meet_at(@timetable(pair.first), @timetable(pair.second), tick)
+}
+
+// Runs the clock a tick at a time. It never looks at a forecast, but only at where people stand.
+pub fn Game.run_until(edit self, end: Size) {
+  require end >= @tick
+  claim @tick == end
+  claim identical(@timetables, old @timetables) and identical(@village, old @village)
+
+  // A predicted meeting happens on exactly its tick, and there's none before it.
+  claim every pair in old @pairs() {
+    if (old self).forecast(pair) returns forecast {
+      if forecast is some(predicted) and predicted <= end {
+        @times_met(pair) > (old self).times_met(pair)
+      } else {
+        @times_met(pair) == (old self).times_met(pair)
+      }
+    }
+  }
+
+  while @tick < end {
+    invariant old @tick <= @tick <= end
+    invariant identical(@timetables, old @timetables) and identical(@village, old @village)
+    invariant every pair in old @pairs() {
+      if any tick in old @tick + 1..=@tick { (old self).meet_at(pair, tick) } {
+        @times_met(pair) > (old self).times_met(pair)
+      } else {
+        @times_met(pair) == (old self).times_met(pair)
+      }
+    }
+
+    @advance()
+  }
+}
+
+fn Game.advance(edit self) {
+  claim @tick == old @tick + 1
+  claim identical(@timetables, old @timetables) and identical(@village, old @village)
+  claim every pair in old @pairs() {
+    @times_met(pair) == (old self).times_met(pair) + (if @meet_at(pair, @tick) { 1 } else { 0 })
+  }
+
+  @tick += 1
+  before = copy @meeting_counts
+  for pair in @pairs() {
+    if not @meet_at(pair, @tick) { continue }
+    times = before.get(pair) else 0
+    if times == 0 { @last_introduction = @tick }
+    @meeting_counts[pair] = times + 1
+  }
+}
+
+// Replaces the village and replans every round. Returns false if there aren't the stones for it.
+pub fn Game.rebuild(edit self, take rebuilt: Village) -> Bool {
+  // Building takes no time, and neither makes nor breaks a friendship.
+  claim @tick == old @tick and identical(@meeting_counts, old @meeting_counts)
+
+  if rebuilt.cost() > allowance(@timetables.size) { return false }
+  @timetables = @residents().map(who => rounds.plan(rebuilt, who, @tick, @beat(who)))
+  @village = rebuilt
+  true
+}
+
+// Someone new is ready to move in once everybody here has met.
+pub fn Game.newcomer(self) -> Resident? {
+  if @strangers().is_empty() { Resident.all.get(@timetables.size) } else { none }
+}
+
+pub fn Game.welcome(edit self) {
+  // A newcomer upsets nobody's plans.
+  claim every at, timetable in old @timetables { identical(@timetables[at], timetable) }
+
+  resident = @newcomer() else return
+  @timetables.push(moving_in(@village, resident, @tick))
+}
+
+pub fn Game.is_won(self) -> Bool {
+  @timetables.size == Resident.all.size and @strangers().is_empty()
+}
