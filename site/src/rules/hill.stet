@@ -9,7 +9,7 @@ pub fn terrace(site: Site) -> Int { site / 10 }
 pub fn column(site: Site) -> Int { site % 10 }
 
 // The sites that are level enough for a landing all have names.
-table name_of(site: Site) -> Str? {
+pub table name_of(site: Site) -> Str? {
   0    => "Limpet"
   2    => "Anchor"
   4    => "Penny"

@@ -1,0 +1,1 @@
+.stage { max-width: 920px }
