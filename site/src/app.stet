@@ -1,8 +1,10 @@
+import ./panels/clock
 import ./picture/scene { Scene }
 
 view Page() {
   <main class="light">
-    <header><h1>"Meet Me on the Landing"</h1></header>
-    <div class="stage"><Scene/></div>
+    <div class="left"><header><h1>"Meet Me " <span>"on the Landing"</span></h1></header></div>
+    <div class="middle"><div class="stage"><Scene/></div></div>
+    <div class="right"><clock.Controls/></div>
   </main>
 }

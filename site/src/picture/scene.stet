@@ -5,20 +5,26 @@ import ./buildings { Buildings }
 import ./geometry
 import ./pieces
 import ./scenery
+import ./walkers { Walker }
 
 pub view Scene() {
+  live darkness = scenery.darkness(session.tick)
+
   <svg
     class="scene"
+    class.night={@darkness > 0.4}
     viewBox="0 0 {geometry.width} {geometry.height}"
     role="group"
     aria-label="The village"
   >
     <g aria-hidden="true">
-      <scenery.Sky/>
+      <scenery.Sky tick={session.tick}/>
       <scenery.Hill/>
       <scenery.Sea/>
+      <rect class="dusk" width={geometry.width} height={geometry.height} opacity={@darkness * 0.4}/>
       <Buildings residents={session.residents}/>
       <Stonework/>
+      for who in session.residents { <Walker who={who}/> }
     </g>
   </svg>
 }

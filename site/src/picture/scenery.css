@@ -1,3 +1,5 @@
+.sun { fill: #ffe08a; stroke: #fff3c866; stroke-width: 18; paint-order: stroke }
+.night-sky { fill: #fff6d8 }
 .cloud { fill: #fff; opacity: 0.8 }
 .far-hills { fill: #b4cbc9 }
 .terrace-wall { fill: none; stroke: #d9cfa6; stroke-width: 5; stroke-dasharray: 11 2 7 2 15 2; opacity: 0.45 }

@@ -1,4 +1,5 @@
 // The sky, the hill and the sea, none of which matter to the rules.
+import ../rules/game { ticks_per_day }
 import ./geometry { height, width }
 
 const skyline = "M 0 410 C 50 350 110 372 160 305 S 262 262 300 215 S 380 150 460 150 S 580 200 625 222 S 715 262 760 310 S 880 350 920 405 V 790 H 0 Z"
@@ -13,14 +14,43 @@ const olives: List<(Int, Int)> = [
   (590, 414), (146, 338), (775, 335),
 ]
 
-pub view Sky() {
+// A day begins in the morning, and its last fifth is night.
+fn share_of_day(tick: Int) -> F64 { F64(tick % ticks_per_day) / F64(ticks_per_day) }
+
+// This is 0 by day, and rises to 1 in the night.
+pub fn darkness(tick: Int) -> F64 {
+  ((0.14 - (share_of_day(tick) - 0.86).abs()) / 0.09).clamp(0.0, 1.0)
+}
+
+pub view Sky(tick: Int) {
+  // The sun rises a little before the day is counted as begun.
+  live sun_angle = share_of_day(tick + 12) * 3.7
+
   <defs>
     <linearGradient id="daylight" x2="0" y2="1">
       <stop offset="0" stop-color="#8ec9e3"/>
       <stop offset="0.55" stop-color="#fbeed3"/>
     </linearGradient>
+    <linearGradient id="twilight" x2="0" y2="1">
+      <stop offset="0" stop-color="#2c3567"/>
+      <stop offset="0.25" stop-color="#77609a"/>
+      <stop offset="0.42" stop-color="#f2a67e"/>
+    </linearGradient>
   </defs>
   <rect width={width} height={height} fill="url(#daylight)"/>
+  <g class="night-sky" opacity={darkness(tick)}>
+    <rect width={width} height={height} fill="url(#twilight)"/>
+    for star in 0..40 {
+      <circle cx={star * 197 % 911} cy={star * star * 37 % 241} r={1 + star % 4 / 3}/>
+    }
+    <path d="M 215 50 a 22 22 0 1 0 22 30 a 19 19 0 0 1 -22 -30"/>
+  </g>
+  <circle
+    class="sun"
+    r="27"
+    cx={460.0 - 430.0 * @sun_angle.cos()}
+    cy={320.0 - 270.0 * @sun_angle.sin()}
+  />
   <Cloud transform="translate(70 120)"/>
   <Cloud transform="translate(690 85) scale(1.25)"/>
   <Cloud transform="translate(810 215) scale(0.7)"/>

@@ -1,4 +1,5 @@
 // A game is the village, its clock, and the friendships that have formed so far.
+import ./hill { Site }
 import ./meetings { meet_at, next_meeting }
 import ./residents { Pair, Resident }
 import ./rounds
@@ -49,6 +50,10 @@ pub fn Game.beat(self, resident: Resident) -> Beat { @timetable(resident).beat_a
 pub fn Game.stones_left(self) -> Int { allowance(@timetables.size) - @village.cost() }
 pub fn Game.times_met(self, pair: Pair) -> Int { @meeting_counts.get(pair) else 0 }
 pub fn Game.strangers(self) -> List<Pair> { @pairs().filter(pair => @times_met(pair) == 0) }
+
+pub fn Game.residents_on(self, site: Site, tick: Int) -> List<Resident> {
+  @residents().filter(who => @timetable(who).landing_at(tick) == site)
+}
 
 // The tick of a pair's next meeting, or none if they'll never meet as things stand.
 pub fn Game.forecast(self, pair: Pair) -> Int? {
