@@ -21,3 +21,7 @@ body { background: var(--paper); color: var(--ink) }
 .who-schoolgirl { --coat: #d63a2e }
 .who-postwoman { --coat: #3b82dd }
 .who-captain { --coat: #263a5e }
+
+button:not(.primary, .plain, .ghost, .link, .danger) { background: var(--sheet); border: 1px solid var(--rule) }
+button:not(.primary, .plain, .ghost, .link, .danger, :disabled):hover { border-color: var(--ink) }
+button:not(.plain)[aria-pressed="true"] { background: var(--ink); border-color: var(--ink); color: var(--sheet) }

@@ -1,10 +1,13 @@
+import widgets/toasts
 import ./panels/clock
+import ./panels/toolbox { Toolbox }
 import ./picture/scene { Scene }
 
 view Page() {
   <main class="light">
     <div class="left"><header><h1>"Meet Me " <span>"on the Landing"</span></h1></header></div>
-    <div class="middle"><div class="stage"><Scene/></div></div>
+    <div class="middle"><div class="stage"><Scene/></div><Toolbox/></div>
     <div class="right"><clock.Controls/></div>
+    <toasts.ToastList/>
   </main>
 }

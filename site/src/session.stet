@@ -1,24 +1,40 @@
 // The game that's being played, and everything that the player can do to it.
+import extra/undo
+import widgets/toasts
 import ./rules/game { Game }
+import ./rules/tools { Tool }
+import ./rules/village { Piece }
+import ./words
 
 const strolling_ticks_a_second = 5.0
 const brisk_ticks_a_second = 25.0
 
-type Mode = running | paused
+// The clock never runs while a tool is in hand.
+type Mode = running | paused | building(tool: Tool)
 
 pub var current = Game()
 var mode = Mode.running
 pub var is_brisk = false
+
+// The game as it was before each job. This is cleared when the clock moves, so that Undo can put
+// everyone back exactly where they were without ever turning time back.
+var history = undo.History<Game>.new(max_steps: 50)
+
+// The target that the pointer or the focus is on.
+pub var considered: Piece? = none
 
 // How much of the current tick has gone by. Only the picture uses this.
 pub var tick_share = 0.0
 
 pub live tick: Int = @current.tick
 pub live is_running = @mode == :running
+pub live tool: Tool? = if @mode is :building(in_hand) { in_hand } else { none }
+pub live can_undo = @history.can_undo()
 
 // These change far less often than the clock does, so views that need no more read them.
 pub live village = @current.village
 pub live residents = @current.residents()
+pub live stones_left = @current.stones_left()
 
 task run_clock {
   run while @is_running
@@ -37,17 +53,54 @@ fn pass_time(seconds: F64) {
   @tick_share += seconds * (if @is_brisk { brisk_ticks_a_second } else { strolling_ticks_a_second })
   while @tick_share >= 1.0 {
     @tick_share -= 1.0
-    @current.run_until(@current.tick + 1)
+    run_until(@current.tick + 1)
   }
 }
 
-fn stop_clock(next: Mode) {
+fn run_until(end: Size) {
+  @current.run_until(end)
+  @history.clear()
+}
+
+fn enter(next: Mode) {
   @mode = next
   @tick_share = 0.0
+  @considered = none
 }
 
 pub fn toggle_clock() {
-  if @is_running { stop_clock(:paused) } else { @mode = :running }
+  enter(if @is_running { :paused } else { :running })
 }
 
 pub fn toggle_brisk() { @is_brisk = not @is_brisk }
+
+pub fn toggle_tool(chosen: Tool) {
+  enter(if @tool == chosen { :paused } else { :building(chosen) })
+}
+
+pub fn consider(piece: Piece) { @considered = piece }
+
+pub fn stop_considering(piece: Piece) {
+  if @considered == piece { @considered = none }
+}
+
+pub fn cost_of(chosen: Tool, piece: Piece) -> Int {
+  chosen.applied(@village, piece).cost() - @village.cost()
+}
+
+pub fn use_tool(piece: Piece) {
+  in_hand = @tool else return
+  before = @current
+  if not @current.rebuild(in_hand.applied(@village, piece)) {
+    toasts.show(words.price(cost_of(in_hand, piece), @stones_left), kind: :warning)
+    return
+  }
+
+  @history.record(before)
+  @considered = none
+}
+
+pub fn undo_job() {
+  @history.undo(edit @current)
+  @considered = none
+}

@@ -5,6 +5,7 @@ import ./buildings { Buildings }
 import ./geometry
 import ./pieces
 import ./scenery
+import ./targets { Targets }
 import ./walkers { Walker }
 
 pub view Scene() {
@@ -26,6 +27,7 @@ pub view Scene() {
       <Stonework/>
       for who in session.residents { <Walker who={who}/> }
     </g>
+    if session.tool is some(tool) { <Targets tool={tool}/> }
   </svg>
 }
 

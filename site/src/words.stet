@@ -1,0 +1,49 @@
+// Puts the state of the game into words.
+import ./rules/hill { landing_name }
+import ./rules/rounds { bench_ticks, landing_ticks }
+import ./rules/tools { Tool }
+import ./rules/village { Piece }
+
+pub table tool_name(tool: Tool) -> Str {
+  :build(:flight)  => "Flight"
+  :build(:landing) => "Landing"
+  :build(:door)    => "Door"
+  :build(:bench)   => "Bench"
+  :take_down       => "Take down"
+}
+
+pub fn tool_advice(tool: Tool) -> Text {
+  match tool {
+    :build(:flight) => "A flight joins two landings. People only take it if it saves them steps."
+    :build(:landing) => "A landing is somewhere to meet, and somewhere for new flights to end."
+    :build(:door) => "A side door opens a top floor onto the next landing up, with no steps at all."
+    :build(:bench) =>
+      "Everyone stays {bench_ticks} ticks on a landing with a bench, and not {landing_ticks}."
+    :take_down => "Take down anything of yours, and get all its stones back. The old stairs stay."
+  }
+}
+
+pub table no_targets(tool: Tool) -> Str {
+  :build(:landing) => "Every level spot has its landing."
+  :build(_)        => "There's nowhere to put one until you lay another landing."
+  :take_down       => "Nothing of yours is standing, and the old stairs have to stay."
+}
+
+pub fn job(tool: Tool, piece: Piece) -> Text {
+  start = if tool == :take_down { "Take down the" } else { "Build a" }
+  match piece {
+    :flight(lower, upper) => "{start} flight from {landing_name(lower)} to {landing_name(upper)}"
+    :landing(site) =>
+      "{if tool == :take_down { "Take down" } else { "Build" }} {landing_name(site)}"
+    :door(building, site) => "{start} door from {building.label} to {landing_name(site)}"
+    :bench(site) => "{start} bench on {landing_name(site)}"
+  }
+}
+
+// `cost` is negative for a job that gives stones back.
+pub fn price(cost: Int, stones_left: Int) -> Text {
+  stones = cost.abs().with_noun("stone", "stones")
+  if cost < 0 { return "It gives back {stones}." }
+  if cost <= stones_left { return "It takes {stones}." }
+  "It takes {stones}, and you have {stones_left}. Take something down first."
+}
