@@ -1,5 +1,6 @@
 import widgets/toasts
 import ./panels/clock
+import ./panels/pairs { Calendar }
 import ./panels/toolbox { Toolbox }
 import ./picture/scene { Scene }
 
@@ -7,7 +8,7 @@ view Page() {
   <main class="light">
     <div class="left"><header><h1>"Meet Me " <span>"on the Landing"</span></h1></header></div>
     <div class="middle"><div class="stage"><Scene/></div><Toolbox/></div>
-    <div class="right"><clock.Controls/></div>
+    <div class="right"><clock.Controls/><Calendar/></div>
     <toasts.ToastList/>
   </main>
 }

@@ -2,6 +2,7 @@
 import extra/undo
 import widgets/toasts
 import ./rules/game { Game }
+import ./rules/residents { Pair }
 import ./rules/tools { Tool }
 import ./rules/village { Piece }
 import ./words
@@ -23,6 +24,9 @@ var history = undo.History<Game>.new(max_steps: 50)
 // The target that the pointer or the focus is on.
 pub var considered: Piece? = none
 
+// The pair whose row of the calendar is unfolded.
+pub var open_pair: Pair? = Pair { first: :baker, second: :widow }
+
 // How much of the current tick has gone by. Only the picture uses this.
 pub var tick_share = 0.0
 
@@ -35,6 +39,11 @@ pub live can_undo = @history.can_undo()
 pub live village = @current.village
 pub live residents = @current.residents()
 pub live stones_left = @current.stones_left()
+
+// While a job is being considered, the calendar and the routes show what it would lead to.
+live sketched = sketch()
+pub live is_sketching = @sketched is not none
+pub live shown = @sketched else @current
 
 task run_clock {
   run while @is_running
@@ -72,6 +81,13 @@ pub fn toggle_clock() {
   enter(if @is_running { :paused } else { :running })
 }
 
+// Runs through every tick up to a meeting, and stops there.
+pub fn skip_to(meeting: Int?) {
+  end = meeting else return
+  enter(:paused)
+  run_until(end)
+}
+
 pub fn toggle_brisk() { @is_brisk = not @is_brisk }
 
 pub fn toggle_tool(chosen: Tool) {
@@ -103,4 +119,15 @@ pub fn use_tool(piece: Piece) {
 pub fn undo_job() {
   @history.undo(edit @current)
   @considered = none
+}
+
+// The game as it would be after the job that's being considered.
+fn sketch() -> Game? {
+  rebuilt = (try @tool).applied(@village, try @considered)
+  var trial = copy @current
+  if trial.rebuild(rebuilt) { trial } else { none }
+}
+
+pub fn toggle_pair(pair: Pair) {
+  @open_pair = if @open_pair == pair { none } else { pair }
 }

@@ -1,5 +1,8 @@
 // Puts the state of the game into words.
+import ./rules/calendar { Outlook }
+import ./rules/game { day_of }
 import ./rules/hill { landing_name }
+import ./rules/residents { Pair }
 import ./rules/rounds { bench_ticks, landing_ticks }
 import ./rules/tools { Tool }
 import ./rules/village { Piece }
@@ -46,4 +49,24 @@ pub fn price(cost: Int, stones_left: Int) -> Text {
   if cost < 0 { return "It gives back {stones}." }
   if cost <= stones_left { return "It takes {stones}." }
   "It takes {stones}, and you have {stones_left}. Take something down first."
+}
+
+pub fn names(pair: Pair) -> Text { "{pair.first.called} & {pair.second.called}" }
+
+pub fn when(outlook: Outlook) -> Text {
+  if outlook is :meeting(tick, _) {
+    "Day {day_of(tick)}, tick {tick.with_commas()}"
+  } else {
+    "Never"
+  }
+}
+
+pub fn explanation(outlook: Outlook, now: Int) -> Text {
+  match outlook {
+    :meeting(tick, site) =>
+      "They meet on {landing_name(site)} in {(tick - now).with_noun("tick", "ticks")}."
+    :stranded(who) => "{who.called} is staying home until there are stairs for the whole round."
+    :apart => "Their rounds have no landing in common. One of them needs a different route."
+    :out_of_step => "Their rounds cross, but they're never on one landing at the same tick."
+  }
 }

@@ -1,9 +1,12 @@
 // The clock, and the buttons that run it.
 import icons { Icon }
+import ../rules/calendar
 import ../rules/game { day_of }
 import ../session
 
 pub view Controls() {
+  live introduction = calendar.next_introduction(session.current)
+
   <section class="clock" aria-label="Clock">
     <p role="timer">
       <strong>"Day {day_of(session.tick)}"</strong>" "
@@ -15,6 +18,14 @@ pub view Controls() {
     </button>
     <button aria-pressed={session.is_brisk} on.click={session.toggle_brisk()}>
       <Icon name={icons.fast_forward}/>"Brisk"
+    </button>
+    <button
+      class="skip"
+      class.primary={@introduction is not none}
+      disabled={@introduction is none}
+      on.click={session.skip_to(@introduction)}
+    >
+      <Icon name={icons.skip_forward}/>"Skip to the next introduction"
     </button>
   </section>
 }

@@ -1,0 +1,103 @@
+// The strip calendar, which has a row for each pair.
+import ../picture/people { Portrait }
+import ../rules/calendar { Outlook }
+import ../rules/hill
+import ../rules/residents { Pair }
+import ../session
+import ../words
+import ./strips { Strip }
+
+pub view Calendar() {
+  live strangers = session.current.strangers()
+
+  <section class="calendar" class.sketching={session.is_sketching} aria-label="Calendar">
+    <h2>
+      if session.is_sketching { "If you do that…" } else { "Who meets when" }
+    </h2>
+    <div class="rows">
+      <div class="pinned"><strips.Ruler/></div>
+      <Group title="Yet to meet" pairs={@strangers}/>
+      <Group
+        title="Acquainted"
+        pairs={session.current.pairs().filter(pair => not @strangers.has(pair))}
+      />
+    </div>
+  </section>
+}
+
+view Group(title: Str, pairs: List<Pair>) {
+  if pairs.is_empty() { return }
+  <h3>"{title} · {pairs.size}"</h3>
+  <ul aria-label={title}>
+    for pair in pairs key words.names(pair) { <Row pair={pair}/> }
+  </ul>
+}
+
+// How the job that's being considered would move a meeting.
+type Shift = unmoved | sooner | later
+
+fn shift(from: Int?, to: Int?) -> Shift {
+  if from == to { return :unmoved }
+  if (to else Int.max_value()) < (from else Int.max_value()) { :sooner } else { :later }
+}
+
+view Row(pair: Pair) {
+  live outlook = calendar.outlook(session.shown, pair)
+  live is_open = session.open_pair == pair
+  live moved = if session.is_sketching {
+    shift(session.current.forecast(pair), session.shown.forecast(pair))
+  } else {
+    Shift.unmoved
+  }
+
+  <li class.open={@is_open}>
+    <button class="plain pair" aria-expanded={@is_open} on.click={session.toggle_pair(pair)}>
+      <span class="summary">
+        <span class="faces"><Portrait who={pair.first}/><Portrait who={pair.second}/></span>
+        <span class="names">{words.names(pair)}</span>
+        <span class="when is-{@moved.name}" class.never={@outlook is not :meeting(_, _)}>
+          {words.when(@outlook)}
+        </span>
+      </span>
+      <Strip>
+        <strips.Meetings
+          ticks={calendar.meetings_on_strip(session.shown, pair)}
+          has_later={@outlook is :meeting(_, _)}
+        />
+      </Strip>
+    </button>
+    if @is_open { <Details pair={pair} outlook={@outlook}/> }
+  </li>
+}
+
+// Shows when each of the two is on each landing that they share, so that near misses can be seen.
+view Details(pair: Pair, outlook: Outlook) {
+  <div class="details">
+    <p class="explanation">{words.explanation(outlook, session.tick)}</p>
+    for at, site in calendar.common_landings(session.shown, pair) key site {
+      <div class="lane">
+        <small>
+          <span>{hill.landing_name(site)}</span> if at == 0 { <Legend pair={pair}/> }
+        </small>
+        <Strip>
+          for who in [pair.first, pair.second] {
+            <strips.Stays
+              who={who}
+              stays={calendar.stays_on_strip(session.shown, who, site)}
+              is_lower={who == pair.second}
+            />
+          }
+        </Strip>
+      </div>
+    }
+    if outlook is :meeting(_, _) {
+      <button class="small" on.click={session.skip_to(session.current.forecast(pair))}>
+        "Skip to their meeting"
+      </button>
+    }
+  </div>
+}
+
+view Legend(pair: Pair) {
+  for who in [pair.first, pair.second] { <b class="who-{who.name}">{who.called}</b> }
+}
