@@ -2,7 +2,7 @@
 import extra/undo
 import widgets/toasts
 import ./rules/game { Game }
-import ./rules/residents { Pair }
+import ./rules/residents { Pair, Resident }
 import ./rules/tools { Tool }
 import ./rules/village { Piece }
 import ./words
@@ -26,6 +26,7 @@ pub var considered: Piece? = none
 
 // The pair whose row of the calendar is unfolded.
 pub var open_pair: Pair? = Pair { first: :baker, second: :widow }
+var pointed_out: Resident? = none
 
 // How much of the current tick has gone by. Only the picture uses this.
 pub var tick_share = 0.0
@@ -44,6 +45,14 @@ pub live stones_left = @current.stones_left()
 live sketched = sketch()
 pub live is_sketching = @sketched is not none
 pub live shown = @sketched else @current
+pub live shown_village = @shown.village
+
+// The residents whose routes are drawn boldly.
+pub live spotlit: List<Resident> = match (@pointed_out, @open_pair) {
+  (some(who), _) => [who]
+  (_, some(pair)) => [pair.first, pair.second]
+  else => @residents
+}
 
 task run_clock {
   run while @is_running
@@ -131,3 +140,5 @@ fn sketch() -> Game? {
 pub fn toggle_pair(pair: Pair) {
   @open_pair = if @open_pair == pair { none } else { pair }
 }
+
+pub fn point_out(who: Resident?) { @pointed_out = who }

@@ -2,7 +2,7 @@
 import ./rules/calendar { Outlook }
 import ./rules/game { day_of }
 import ./rules/hill { landing_name }
-import ./rules/residents { Pair }
+import ./rules/residents { Pair, Resident }
 import ./rules/rounds { bench_ticks, landing_ticks }
 import ./rules/tools { Tool }
 import ./rules/village { Piece }
@@ -69,4 +69,8 @@ pub fn explanation(outlook: Outlook, now: Int) -> Text {
     :apart => "Their rounds have no landing in common. One of them needs a different route."
     :out_of_step => "Their rounds cross, but they're never on one landing at the same tick."
   }
+}
+
+pub fn errands(who: Resident) -> Text {
+  "The {who.name}, to {residents.errands(who).map(stop => stop.label).join(" and ")}"
 }

@@ -1,5 +1,5 @@
 // Where things are in the picture.
-import ../rules/hill { Site }
+import ../rules/hill { Building, Site }
 
 pub const width = 920.0
 pub const height = 830.0
@@ -46,4 +46,10 @@ pub fn flight_outline(lower: Site, upper: Site) -> Text {
   (tread, riser) = ((head.x - foot.x) / F64(steps), (head.y - foot.y) / F64(steps))
   step = " v {riser.to_fixed(2)} h {tread.to_fixed(2)}"
   "M {foot.text()}{step.repeat(steps)} L {head.moved(0.0, 16.0).text()} L {foot.moved(0.0, 16.0).text()} Z"
+}
+
+// Where someone stands as they go into a building from one of its landings.
+pub fn threshold(building: Building, door: Site) -> Point {
+  if door == building.front { return site_point(door) }
+  site_point(door).moved(heading(door, building.front) * 84.0, 0.0)
 }

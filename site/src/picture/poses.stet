@@ -1,11 +1,11 @@
 // Works out where to draw a resident. The rules only know whole ticks, so the picture glides from
 // one tick's pose to the next.
 import ../rules/game { Game }
-import ../rules/hill { Building, Site }
+import ../rules/hill { Site }
 import ../rules/residents { Resident }
 import ../rules/rounds
 import ../rules/timetable { Place }
-import ./geometry { Point, along_flight, heading, site_point }
+import ./geometry { Point, along_flight, heading, site_point, threshold }
 
 // `facing` is 1 for right and -1 for left.
 pub data Pose { at: Point, facing: F64 = 1.0, opacity: F64 = 1.0, is_seated: Bool = false }
@@ -31,10 +31,6 @@ fn pose(game: Game, who: Resident, tick: Int) -> Pose {
       Pose { at: threshold(building, door), opacity: 0.0 }
     }
   }
-}
-
-fn threshold(building: Building, door: Site) -> Point {
-  site_point(door).moved(side_of(door, :indoors(building)) * 70.0, 0.0)
 }
 
 // Someone who is alone crosses the landing. People who are together line up and face each other.

@@ -6,6 +6,7 @@ import ./geometry
 import ./pieces
 import ./scenery
 import ./targets { Targets }
+import ./trails { Trails }
 import ./walkers { Walker }
 
 pub view Scene() {
@@ -24,6 +25,7 @@ pub view Scene() {
       <scenery.Sea/>
       <rect class="dusk" width={geometry.width} height={geometry.height} opacity={@darkness * 0.4}/>
       <Buildings residents={session.residents}/>
+      <Trails/>
       <Stonework/>
       for who in session.residents { <Walker who={who}/> }
     </g>
