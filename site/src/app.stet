@@ -2,13 +2,14 @@ import widgets/toasts
 import ./panels/clock
 import ./panels/neighbors { Neighbors }
 import ./panels/pairs { Calendar }
+import ./panels/story { Story }
 import ./panels/toolbox { Toolbox }
 import ./picture/scene { Scene }
 
 view Page() {
   <main class="light">
     <div class="left">
-      <header><h1>"Meet Me " <span>"on the Landing"</span></h1></header><Neighbors/>
+      <header><h1>"Meet Me " <span>"on the Landing"</span></h1></header><Story/><Neighbors/>
     </div>
     <div class="middle"><div class="stage"><Scene/></div><Toolbox/></div>
     <div class="right"><clock.Controls/><Calendar/></div>

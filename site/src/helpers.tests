@@ -17,3 +17,57 @@ pub fn drawn_ticks(tab: BrowserTab, strip: Str, mark: Str, side: Str = "left") -
     (percent * 4.8).round().to_int_clamped(-9999, 9999)
   })
 }
+
+fn join(tab: BrowserTab, lower: Str, upper: Str) {
+  work(tab, "Flight", "Build a flight from {lower} Landing to {upper} Landing")
+}
+
+// Does just what the old mason's hint for a chapter says.
+pub fn follow_hint(tab: BrowserTab, chapter: Int) {
+  match chapter {
+    1 => work(tab, "Bench", "Build a bench on Fig Tree Landing")
+    2 => {
+      work(tab, "Landing", "Build Salt Landing")
+      join(tab, "Sardine", "Salt")
+      join(tab, "Salt", "Lace")
+      join(tab, "Crust", "Melon")
+    }
+    3 => {
+      work(tab, "Door", "Build a door from the studio to Millstone Landing")
+      join(tab, "Lizard", "Halfway")
+      work(tab, "Take down", "Take down the flight from Crust Landing to Melon Landing")
+      join(tab, "Cypress", "Spyglass")
+      work(tab, "Take down", "Take down the bench on Fig Tree Landing")
+      work(tab, "Bench", "Build a bench on Halfway Landing")
+    }
+    4 => {
+      work(tab, "Landing", "Build Gull Landing")
+      join(tab, "Limpet", "Gull")
+      join(tab, "Gull", "Crust")
+    }
+    5 => {
+      join(tab, "Penny", "Salt")
+      work(tab, "Bench", "Build a bench on Fig Tree Landing")
+    }
+    else => {
+      work(tab, "Landing", "Build Lemon Landing")
+      join(tab, "Melon", "Lemon")
+      join(tab, "Fig Tree", "Lemon")
+    }
+  }
+}
+
+pub fn introduce_everyone(tab: BrowserTab) {
+  while tab.is_enabled("Skip to the next introduction") {
+    tab.click("Skip to the next introduction")
+  }
+}
+
+// Plays from the start of the game to the start of a chapter.
+pub fn play_to(tab: BrowserTab, chapter: Int) {
+  for earlier in 1..chapter {
+    follow_hint(tab, earlier)
+    introduce_everyone(tab)
+    tab.click(css(".story .primary"))
+  }
+}

@@ -72,6 +72,11 @@ fn pass_time(seconds: F64) {
   while @tick_share >= 1.0 {
     @tick_share -= 1.0
     run_until(@current.tick + 1)
+
+    // No days are wasted while the player reads that a chapter is over.
+    if @current.last_introduction == @current.tick and @current.strangers().is_empty() {
+      enter(:paused)
+    }
   }
 }
 
@@ -142,3 +147,10 @@ pub fn toggle_pair(pair: Pair) {
 }
 
 pub fn point_out(who: Resident?) { @pointed_out = who }
+
+pub fn welcome() {
+  @current.welcome()
+  @history.clear()
+  @open_pair = none
+  enter(:paused)
+}
