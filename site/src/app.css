@@ -11,7 +11,7 @@ main {
 }
 
 .left, .middle, .right { display: flex; flex-direction: column; gap: 0.75rem; min-width: 0; min-height: 0 }
-.stage { flex: none; overflow: hidden; border-radius: 14px; box-shadow: 0 2px 10px #5f3d2230 }
+.stage { position: relative; flex: none; overflow: hidden; border-radius: 14px; box-shadow: 0 2px 10px #5f3d2230 }
 
 h1 { margin: 0; font: 700 2.1rem/1 var(--font-heading) }
 h1 span { display: block; font-size: 1.5rem; font-style: italic; font-weight: 400; color: var(--primary-text) }

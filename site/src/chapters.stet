@@ -30,3 +30,29 @@ pub table hint(newest: Resident) -> Str {
   :postwoman       => "A flight from Penny to Salt brings her up the middle of the village. A second bench, on Fig Tree, shortens the wait."
   :captain         => "With Cypress joined to Spyglass, lay Lemon Landing and join it to Melon and Fig Tree. That way is 29 steps."
 }
+
+// What the first of a pair says to the second, when they first meet.
+pub table greeting(first: Resident, second: Resident) -> Str {
+  :baker      | :widow      => "Eleven years I've been overtaking you, madam. Have a bun."
+  :baker      | :fisherman  => "You bring the fishes, and I'll see to the loaves."
+  :baker      | :painter    => "You may paint the bread, but be quick. It's spoken for."
+  :baker      | :schoolgirl => "I had thirteen rolls when you came round that corner."
+  :baker      | :postwoman  => "At last, someone else who knows what dawn looks like."
+  :baker      | :captain    => "Forty years of ship's biscuit? You poor man. Eat this."
+  :widow      | :fisherman  => "My husband smelled just like you. No, stay where you are."
+  :widow      | :painter    => "How nice to meet someone who makes me feel brisk."
+  :widow      | :schoolgirl => "I used to take them three at a time, you know."
+  :widow      | :postwoman  => "Nothing for me? Then you'd better stop and talk."
+  :widow      | :captain    => "Take my arm, Captain. I'll slow down for you."
+  :fisherman  | :painter    => "You've got the sea wrong. I like yours better."
+  :fisherman  | :schoolgirl => "It was this big. Well, it was when I was your age."
+  :fisherman  | :postwoman  => "I netted a letter in a bottle. Does it need a stamp?"
+  :fisherman  | :captain    => "Does the ground ever stop rocking? No, nor for me."
+  :painter    | :schoolgirl => "So you're the red smudge in all my pictures."
+  :painter    | :postwoman  => "Hold still. I've been hunting that blue all summer."
+  :painter    | :captain    => "What a beard! I shall need more white."
+  :schoolgirl | :postwoman  => "Race you to the school! You can have a head start."
+  :schoolgirl | :captain    => "Were you a pirate? Not even a little bit?"
+  :postwoman  | :captain    => "This one has followed you round eleven ports."
+  _           | _           => "Good morning!"
+}

@@ -9,6 +9,7 @@ import ./words
 
 const strolling_ticks_a_second = 5.0
 const brisk_ticks_a_second = 25.0
+const news_ticks = 40
 
 // The clock never runs while a tool is in hand.
 type Mode = running | paused | building(tool: Tool)
@@ -28,6 +29,9 @@ pub var considered: Piece? = none
 pub var open_pair: Pair? = Pair { first: :baker, second: :widow }
 var pointed_out: Resident? = none
 
+// The pairs who have just met for the first time.
+pub var news = List<Pair>()
+
 // How much of the current tick has gone by. Only the picture uses this.
 pub var tick_share = 0.0
 
@@ -39,6 +43,7 @@ pub live can_undo = @history.can_undo()
 // These change far less often than the clock does, so views that need no more read them.
 pub live village = @current.village
 pub live residents = @current.residents()
+pub live pairs = @current.pairs()
 pub live stones_left = @current.stones_left()
 
 // While a job is being considered, the calendar and the routes show what it would lead to.
@@ -47,11 +52,12 @@ pub live is_sketching = @sketched is not none
 pub live shown = @sketched else @current
 pub live shown_village = @shown.village
 
-// The residents whose routes are drawn boldly.
+// The residents whose routes are drawn. When nothing is being planned, the view is left clear.
 pub live spotlit: List<Resident> = match (@pointed_out, @open_pair) {
   (some(who), _) => [who]
+  _ if @tool is not none => @residents
   (_, some(pair)) => [pair.first, pair.second]
-  else => @residents
+  else => []
 }
 
 task run_clock {
@@ -81,11 +87,19 @@ fn pass_time(seconds: F64) {
 }
 
 fn run_until(end: Size) {
+  strangers = @current.strangers()
   @current.run_until(end)
   @history.clear()
+  introduced =
+    strangers.filter(pair => @current.meet_at(pair, end) and @current.times_met(pair) == 1)
+  if not introduced.is_empty() or end > @current.last_introduction + news_ticks {
+    @news = introduced
+  }
 }
 
 fn enter(next: Mode) {
+  // The caption would hide the lowest targets.
+  if next is :building(_) { @news = [] }
   @mode = next
   @tick_share = 0.0
   @considered = none

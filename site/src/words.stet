@@ -1,5 +1,6 @@
 // Puts the state of the game into words.
 import ./rules/calendar { Outlook }
+import ./rules/friendship { meetings_for_washing }
 import ./rules/game { day_of }
 import ./rules/hill { landing_name }
 import ./rules/residents { Pair, Resident }
@@ -73,4 +74,13 @@ pub fn explanation(outlook: Outlook, now: Int) -> Text {
 
 pub fn errands(who: Resident) -> Text {
   "The {who.name}, to {residents.errands(who).map(stop => stop.label).join(" and ")}"
+}
+
+pub fn progress(meetings: Int) -> Text {
+  match friendship.after(meetings) {
+    :strangers => "They have never met."
+    :acquainted => "They've met once. Another meeting will hang flower baskets."
+    :baskets => "They've met {meetings} times. With {meetings_for_washing - meetings} more, they'll share a washing line."
+    :washing => "They've met {meetings} times, and share a washing line."
+  }
 }

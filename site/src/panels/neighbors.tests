@@ -23,10 +23,10 @@ test "a trail follows the route out of a side door and back" {
   expect thread == "M {out.join(" L ")} M {out.reversed().join(" L ")}"
 }
 
-test "pointing at a resident dims everyone else's trail" {
+test "pointing at a resident hides everyone else's trail" {
   tab = open_tab("/")
   tab.hover(css(".neighbor.who-baker"))
-  expect tab.count(css(".trail.faint")) == 1 and tab.count(css(".trail.faint.who-widow")) == 1
+  expect tab.count(css(".trail.unlit")) == 1 and tab.count(css(".trail.unlit.who-widow")) == 1
   tab.hover("Brisk")
-  expect tab.count(css(".trail.faint")) == 0
+  expect tab.count(css(".trail.unlit")) == 0
 }

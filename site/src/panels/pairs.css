@@ -21,8 +21,9 @@ li:hover, li.open { background: #fbf2dc }
 
 .details { display: grid; gap: 0.3rem; padding: 0 0.75rem 0.75rem }
 .details button { justify-self: start; margin-top: 0.3rem }
-.explanation { margin: 0; font-size: 0.85rem; line-height: 1.35 }
+.details p { margin: 0; font-size: 0.85rem; line-height: 1.35 }
 small { display: flex; gap: 0.6rem; font-size: 0.72rem }
 small span { flex: 1 }
 b { font-weight: 400 }
 b::before { content: "■ "; color: var(--coat) }
+.times { font-size: 0.75rem; color: #b32d49 }

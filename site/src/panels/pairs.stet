@@ -17,10 +17,7 @@ pub view Calendar() {
     <div class="rows">
       <div class="pinned"><strips.Ruler/></div>
       <Group title="Yet to meet" pairs={@strangers}/>
-      <Group
-        title="Acquainted"
-        pairs={session.current.pairs().filter(pair => not @strangers.has(pair))}
-      />
+      <Group title="Acquainted" pairs={session.pairs.filter(pair => not @strangers.has(pair))}/>
     </div>
   </section>
 }
@@ -43,6 +40,7 @@ fn shift(from: Int?, to: Int?) -> Shift {
 
 view Row(pair: Pair) {
   live outlook = calendar.outlook(session.shown, pair)
+  live times_met = session.current.times_met(pair)
   live is_open = session.open_pair == pair
   live moved = if session.is_sketching {
     shift(session.current.forecast(pair), session.shown.forecast(pair))
@@ -55,6 +53,9 @@ view Row(pair: Pair) {
       <span class="summary">
         <span class="faces"><Portrait who={pair.first}/><Portrait who={pair.second}/></span>
         <span class="names">{words.names(pair)}</span>
+        if @times_met > 0 {
+          <span class="times" title="Meetings so far">"♥ {@times_met}"</span>
+        }
         <span class="when is-{@moved.name}" class.never={@outlook is not :meeting(_, _)}>
           {words.when(@outlook)}
         </span>
@@ -73,6 +74,7 @@ view Row(pair: Pair) {
 // Shows when each of the two is on each landing that they share, so that near misses can be seen.
 view Details(pair: Pair, outlook: Outlook) {
   <div class="details">
+    <p class="progress">{words.progress(session.current.times_met(pair))}</p>
     <p class="explanation">{words.explanation(outlook, session.tick)}</p>
     for at, site in calendar.common_landings(session.shown, pair) key site {
       <div class="lane">

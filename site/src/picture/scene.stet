@@ -2,7 +2,9 @@
 import ../rules/village { all_pieces }
 import ../session
 import ./buildings { Buildings }
+import ./garlands { Garlands }
 import ./geometry
+import ./hearts { Hearts, Lanterns }
 import ./pieces
 import ./scenery
 import ./targets { Targets }
@@ -24,10 +26,13 @@ pub view Scene() {
       <scenery.Hill/>
       <scenery.Sea/>
       <rect class="dusk" width={geometry.width} height={geometry.height} opacity={@darkness * 0.4}/>
+      <Garlands/>
       <Buildings residents={session.residents}/>
       <Trails/>
       <Stonework/>
       for who in session.residents { <Walker who={who}/> }
+      <Hearts/>
+      if session.current.is_won() { <Lanterns/> }
     </g>
     if session.tool is some(tool) { <Targets tool={tool}/> }
   </svg>

@@ -10,8 +10,8 @@ const cypresses: List<(Int, Int)> = [
 ]
 
 const olives: List<(Int, Int)> = [
-  (462, 498), (586, 258), (716, 496), (330, 416), (80, 575), (214, 655), (708, 655), (455, 655),
-  (590, 414), (146, 338), (775, 335),
+  (462, 498), (586, 258), (330, 416), (80, 575), (214, 655), (708, 655), (455, 655),
+  (146, 338), (775, 335),
 ]
 
 // A day begins in the morning, and its last fifth is night.

@@ -13,7 +13,7 @@ pub view Trails() {
 view Trail(who: Resident) {
   live thread = trail(session.shown_village, who)
 
-  <g class="trail who-{who.name}" class.faint={not session.spotlit.has(who)}>
+  <g class="trail who-{who.name}" class.unlit={not session.spotlit.has(who)}>
     <path class="edging" d={@thread}/>
     <path class="thread" d={@thread}/>
   </g>

@@ -1,0 +1,73 @@
+// Draws the flower baskets and washing lines that hang between the homes of friends.
+import ../rules/friendship
+import ../rules/hill
+import ../rules/residents { Pair, Resident }
+import ../session
+import ../words
+import ./geometry { Point, site_point }
+
+pub view Garlands() {
+  <g class="garlands" class.faint={session.tool is not none}>
+    for pair in session.pairs key words.names(pair) { <Garland pair={pair}/> }
+  </g>
+}
+
+// A rope is a curve between two homes, which is drawn toward `pull`.
+data Rope { from: Point, pull: Point, to: Point }
+
+fn Rope.at(self, share: F64) -> Point {
+  @from.toward(@pull, share).toward(@pull.toward(@to, share), share)
+}
+
+fn rope_between(pair: Pair) -> Rope {
+  (one, other) = (pair.first.home.front, pair.second.home.front)
+  (from, to) = (site_point(one).moved(0.0, -126.0), site_point(other).moved(0.0, -126.0))
+
+  // Where one home is straight above the other, the rope swings out so that it can be seen.
+  swing = if hill.column(one) == hill.column(other) { -120.0 } else { 0.0 }
+  sag = (to.x - from.x) * (to.x - from.x) / 3200.0
+  Rope { from, pull: from.toward(to, 0.5).moved(swing, sag), to }
+}
+
+view Garland(pair: Pair) {
+  live stage = friendship.after(session.current.times_met(pair))
+  live rope = rope_between(pair)
+
+  // The washing is pegged at the same spacing, however long the rope is.
+  live peg_gap = 19.0 / (@rope.to.x - @rope.from.x).hypot(@rope.to.y - @rope.from.y)
+
+  if @stage is :strangers | :acquainted { return }
+  <g class="garland" data-pair={words.names(pair)}>
+    <path class="rope" d="M {@rope.from.text()} Q {@rope.pull.text()} {@rope.to.text()}"/>
+    <Basket at={@rope.at(0.23)} giver={pair.second}/>
+    <Basket at={@rope.at(0.77)} giver={pair.first}/>
+    if @stage == :washing {
+      for peg, outline in laundry key peg {
+        owner = if peg % 2 == 0 { pair.first } else { pair.second }
+        <g transform={@rope.at(0.5 + F64(peg - 2) * @peg_gap).translation()}>
+          <path class="washing who-{owner.name}" class.linen={peg == 2} d={outline}/>
+        </g>
+      }
+    }
+  </g>
+}
+
+// A sock, a shirt, a sheet, a pair of trousers and a dress.
+const laundry: List<Text> = [
+  "M -2 0 h 5 v 12 h -9 v -4 h 4 Z",
+  "M -5 0 h 10 l 4 5 l -3 2 l -1 -2 v 10 h -10 v -10 l -1 2 l -3 -2 Z",
+  "M -7 0 h 14 v 19 q -7 -3 -14 0 Z",
+  "M -5 0 h 10 l 1 17 h -5 l -1 -11 l -1 11 h -5 Z",
+  "M -4 0 h 8 l -1 6 l 5 11 h -16 l 5 -11 Z",
+]
+
+view Basket(at: Point, giver: Resident) {
+  <g class="basket who-{giver.name}" transform={at.translation()}>
+    <path class="rope" d="M -7 14 L 0 0 L 7 14"/>
+    <path class="wicker" d="M -8 14 a 8 8 0 0 0 16 0 Z"/>
+    <path class="leaves" d="M -10 19 q 0 -8 10 -7 t 10 7"/>
+    for x in [-6, 0, 6] {
+      <circle cx={x} cy={if x == 0 { 9 } else { 12 }} r="2.4"/>
+    }
+  </g>
+}
