@@ -1,5 +1,7 @@
+import widgets/dialog
 import widgets/toasts
 import ./panels/clock
+import ./panels/footer { Footer }
 import ./panels/neighbors { Neighbors }
 import ./panels/news { News }
 import ./panels/pairs { Calendar }
@@ -10,10 +12,14 @@ import ./picture/scene { Scene }
 view Page() {
   <main class="light">
     <div class="left">
-      <header><h1>"Meet Me " <span>"on the Landing"</span></h1></header><Story/><Neighbors/>
+      <header><h1>"Meet Me " <span>"on the Landing"</span></h1></header>
+      <Story/>
+      <Neighbors/>
+      <Footer/>
     </div>
     <div class="middle"><div class="stage"><Scene/><News/></div><Toolbox/></div>
     <div class="right"><clock.Controls/><Calendar/></div>
+    <dialog.ConfirmDialog/>
     <toasts.ToastList/>
   </main>
 }

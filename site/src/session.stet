@@ -1,7 +1,8 @@
 // The game that's being played, and everything that the player can do to it.
+import storage
 import extra/undo
 import widgets/toasts
-import ./rules/game { Game }
+import ./rules/game { Game, Saved }
 import ./rules/residents { Pair, Resident }
 import ./rules/tools { Tool }
 import ./rules/village { Piece }
@@ -10,12 +11,19 @@ import ./words
 const strolling_ticks_a_second = 5.0
 const brisk_ticks_a_second = 25.0
 const news_ticks = 40
+const ticks_between_saves = 20
+const first_pair = Pair { first: :baker, second: :widow }
 
 // The clock never runs while a tool is in hand.
 type Mode = running | paused | building(tool: Tool)
 
-pub var current = Game()
-var mode = Mode.running
+// When another tab saves, this one stops its own clock and follows that game.
+live slot = storage.slot("village", Saved {}, on.outside_change: switch_to(saved_game()))
+
+pub var current = saved_game()
+
+// Someone who comes back to a game finds it paused.
+var mode: Mode = if @slot.found is none { :running } else { :paused }
 pub var is_brisk = false
 
 // The game as it was before each job. This is cleared when the clock moves, so that Undo can put
@@ -26,7 +34,7 @@ var history = undo.History<Game>.new(max_steps: 50)
 pub var considered: Piece? = none
 
 // The pair whose row of the calendar is unfolded.
-pub var open_pair: Pair? = Pair { first: :baker, second: :widow }
+pub var open_pair: Pair? = if @current.timetables.size == 2 { first_pair } else { none }
 var pointed_out: Resident? = none
 
 // The pairs who have just met for the first time.
@@ -78,10 +86,12 @@ fn pass_time(seconds: F64) {
   while @tick_share >= 1.0 {
     @tick_share -= 1.0
     run_until(@current.tick + 1)
+    if @current.tick % ticks_between_saves == 0 { save() }
 
     // No days are wasted while the player reads that a chapter is over.
     if @current.last_introduction == @current.tick and @current.strangers().is_empty() {
       enter(:paused)
+      save()
     }
   }
 }
@@ -107,6 +117,7 @@ fn enter(next: Mode) {
 
 pub fn toggle_clock() {
   enter(if @is_running { :paused } else { :running })
+  save()
 }
 
 // Runs through every tick up to a meeting, and stops there.
@@ -114,12 +125,14 @@ pub fn skip_to(meeting: Int?) {
   end = meeting else return
   enter(:paused)
   run_until(end)
+  save()
 }
 
 pub fn toggle_brisk() { @is_brisk = not @is_brisk }
 
 pub fn toggle_tool(chosen: Tool) {
   enter(if @tool == chosen { :paused } else { :building(chosen) })
+  save()
 }
 
 pub fn consider(piece: Piece) { @considered = piece }
@@ -142,11 +155,13 @@ pub fn use_tool(piece: Piece) {
 
   @history.record(before)
   @considered = none
+  save()
 }
 
 pub fn undo_job() {
   @history.undo(edit @current)
   @considered = none
+  save()
 }
 
 // The game as it would be after the job that's being considered.
@@ -167,4 +182,25 @@ pub fn welcome() {
   @history.clear()
   @open_pair = none
   enter(:paused)
+  save()
+}
+
+pub fn start_again() {
+  switch_to(Game())
+  @open_pair = first_pair
+  enter(:running)
+  save()
+}
+
+fn save() { @slot.set(@current.saved()) }
+
+fn saved_game() -> Game { @slot.value.restored() else Game() }
+
+fn switch_to(take other: Game) {
+  enter(:paused)
+  @current = other
+  @history.clear()
+  @open_pair = none
+  @pointed_out = none
+  @news = []
 }

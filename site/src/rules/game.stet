@@ -1,10 +1,11 @@
 // A game is the village, its clock, and the friendships that have formed so far.
+import json { Json }
 import ./hill { Site }
 import ./meetings { meet_at, next_meeting }
 import ./residents { Pair, Resident }
 import ./rounds
 import ./timetable { Beat, Timetable }
-import ./village { Village }
+import ./village { Piece, Village }
 
 pub const ticks_per_day = 240
 
@@ -139,4 +140,47 @@ pub fn Game.welcome(edit self) {
 
 pub fn Game.is_won(self) -> Bool {
   @timetables.size == Resident.all.size and @strangers().is_empty()
+}
+
+// All that's needed to carry a game on. The timetables can be planned again from the beats.
+pub data Saved {
+  tick: Size = 0,
+  built: List<Piece> = [],
+  beats: List<Beat> = [],
+  // These are in the order of `Game.pairs`.
+  meeting_counts: List<Size> = [],
+  last_introduction: Size = 0,
+}
+
+pub Saved is Json
+
+pub fn Game.saved(self) -> Saved {
+  Saved {
+    tick: @tick,
+    built: @village.built,
+    beats: @residents().map(who => @beat(who)),
+    meeting_counts: @pairs().map(pair => Size(@times_met(pair))),
+    last_introduction: @last_introduction,
+  }
+}
+
+// Returns none if what was saved doesn't add up to a game.
+pub fn Saved.restored(self) -> Game? {
+  population = @beats.size
+  if population < 2 or population > Resident.all.size { return none }
+  standing = village.from_pieces(@built)
+  pairs = residents.pairs_among(population)
+  if standing.cost() > allowance(population) or pairs.size != @meeting_counts.size { return none }
+
+  timetables =
+    List.filled_by(population, at => rounds.plan(standing, Resident.all[at], @tick, @beats[at]))
+  var meeting_counts = Map<Pair, Int>()
+  for at, pair in pairs { meeting_counts[pair] = @meeting_counts[at] }
+  Game {
+    tick: @tick,
+    village: standing,
+    timetables,
+    meeting_counts,
+    last_introduction: @last_introduction,
+  }
 }

@@ -1,3 +1,4 @@
+import ./tools { Tool }
 import ./village { from_pieces }
 
 const baker_and_widow = Pair { first: :baker, second: :widow }
@@ -51,4 +52,65 @@ test "a newcomer only moves in once everyone has met, and brings stones" {
   game.welcome()
   expect game.residents() == [:baker, :widow, :fisherman]
   expect game.stones_left() == 8 and game.strangers().size == 2
+}
+
+data Move { tool: Tool, target: u8, ticks_after: u8 }
+
+// Everyone has moved in, and has stairs for their round. The moves then disturb them in mid-stride.
+fn crowded_game(moves: [Move]) -> Game {
+  built: List<Piece> = [
+    :landing(11), :landing(15), :flight(0, 11), :flight(11, 22), :flight(4, 15), :flight(6, 15),
+    :flight(15, 24), :flight(35, 44), :flight(53, 62), :bench(44),
+  ]
+  beats = Resident.all.map(who => rounds.at_home(who))
+  saved = Saved { built, beats, meeting_counts: List.filled(21, Size(0)) }
+  var game = saved.restored() else panic("the crowded game can't be restored")
+  for move in moves {
+    targets = move.tool.targets(game.village)
+    if targets.is_empty() { continue }
+    _ = game.rebuild(move.tool.applied(game.village, targets[Int(move.target) % targets.size]))
+    game.run_until(game.tick + move.ticks_after)
+  }
+
+  game
+}
+
+test "after any rebuilding, a forecast is the next tick that brings two people together" (
+  moves: [Move; 6],
+) {
+  var game = crowded_game(moves)
+  forecasts = game.pairs().map(pair => game.forecast(pair))
+  var arrivals = Map<Pair, Int>()
+  for _ in 0..600 {
+    before = game.residents().map(who => game.beat(who).place)
+    game.run_until(game.tick + 1)
+    for pair in game.pairs() {
+      place = game.beat(pair.first).place
+      if place is not :landing(_) or place != game.beat(pair.second).place { continue }
+      if before[Int(pair.first)] == place and before[Int(pair.second)] == place { continue }
+      if not arrivals.has(pair) { arrivals[pair] = game.tick }
+    }
+  }
+
+  for at, pair in game.pairs() {
+    is_due = forecasts[at] is some(tick) and tick <= game.tick
+    expect arrivals.get(pair) == (if is_due { forecasts[at] } else { none })
+  }
+}
+
+test "a restored game has the same future as the one that was saved" (moves: [Move; 6]) {
+  game = crowded_game(moves)
+  restored = game.saved().restored() else panic("the game can't be restored")
+  expect restored.saved() == game.saved()
+  for who in game.residents() {
+    for tick in game.tick..game.tick + 1000 {
+      expect restored.timetable(who).beat_at(tick) == game.timetable(who).beat_at(tick)
+    }
+  }
+}
+
+test "a save that spends too many stones, or has lost its friendships, isn't restored" {
+  saved = Game().saved()
+  expect Saved { ..saved, built: [:bench(22), :bench(33), :bench(44)] }.restored() is none
+  expect Saved { ..saved, meeting_counts: [] }.restored() is none
 }

@@ -1,0 +1,1 @@
+footer { --gap: 0.5rem; margin-top: auto }

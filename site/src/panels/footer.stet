@@ -1,0 +1,26 @@
+// The controls that are seldom needed.
+import icons { Icon }
+import widgets/dialog
+import ../session
+
+action ask_to_start_again() {
+  skip if running
+
+  detail = "Everything that you've built comes down, and everyone is a stranger again."
+  if await dialog.confirm(
+    "Start again?",
+    detail: detail,
+    accept: "Clear the hillside",
+    is_destructive: true,
+  ) {
+    session.start_again()
+  }
+}
+
+pub view Footer() {
+  <footer class="row">
+    <button class="small" on.click={ask_to_start_again()}>
+      <Icon name={icons.rotate_ccw}/>"Start again"
+    </button>
+  </footer>
+}
