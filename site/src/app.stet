@@ -1,5 +1,6 @@
 import widgets/dialog
 import widgets/toasts
+import ./keys
 import ./panels/clock
 import ./panels/footer { Footer }
 import ./panels/neighbors { Neighbors }
@@ -10,15 +11,26 @@ import ./panels/toolbox { Toolbox }
 import ./picture/scene { Scene }
 
 view Page() {
-  <main class="light">
+  <main class="light" on.keydown={keys.press(event)}>
     <div class="left">
       <header><h1>"Meet Me " <span>"on the Landing"</span></h1></header>
-      <Story/>
-      <Neighbors/>
-      <Footer/>
+      <div class="story-area"><Story/></div>
+      <div class="rest">
+        <Neighbors/>
+        <Footer/>
+      </div>
     </div>
-    <div class="middle"><div class="stage"><Scene/><News/></div><Toolbox/></div>
-    <div class="right"><clock.Controls/><Calendar/></div>
+    <div class="middle">
+      <div class="stage">
+        <Scene/>
+        <News/>
+      </div>
+      <Toolbox/>
+    </div>
+    <div class="right">
+      <clock.Controls/>
+      <Calendar/>
+    </div>
     <dialog.ConfirmDialog/>
     <toasts.ToastList/>
   </main>

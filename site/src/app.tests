@@ -1,4 +1,5 @@
-import test_tabs { css, open_tab }
+import test_tabs { css, open_blank_tab, open_tab, role, wait }
+import ./helpers { follow_hint, play_to, text_of }
 
 with test_tabs
 
@@ -16,4 +17,48 @@ test "only the baker and the widow have moved in" {
   tab = open_tab("/")
   expect tab.texts(css(".home:not(.vacant) text")) == ["Bruno", "Odile"]
   expect tab.count(css(".vacant")) == 5
+}
+
+test "the first chapter can be played by keyboard" {
+  tab = open_tab("/")
+  tab.press("4")
+  tab.press_in("Build a bench on Bell Landing", "space")
+  tab.press("ctrl+z")
+  tab.press_in("Build a bench on Fig Tree Landing", "enter")
+  expect text_of(tab, ".stones") == "2 stones"
+  tab.press("escape")
+  expect tab.count(css(".target")) == 0
+  tab.press("n")
+  tab.press("n")
+  expect tab.texts(role(:timer)) == ["Day 1 tick 22"]
+  tab.press("p")
+  expect tab.is_visible("Pause")
+}
+
+test "no days are lost to reading the rules" {
+  tab = open_tab("/")
+  tab.click("How to play")
+  wait(1m)
+  tab.click("Back to the village")
+  expect tab.texts(role(:timer)) == ["Day 1 tick 0"]
+}
+
+test "the page fits a phone, and a tap builds" {
+  tab = open_blank_tab()
+  tab.add_touch_screen()
+  tab.resize(360, 740)
+  tab.visit("/")
+  tab.tap("Bench")
+  tab.tap("Build a bench on Fig Tree Landing")
+  tab.tap("Skip to the next introduction")
+  expect tab.is_visible("Welcome Falco")
+  expect not tab.overflows_horizontally(css("html"))
+}
+
+test "clicking at random breaks nothing" {
+  set_time_limit(120s)
+  tab = open_tab("/")
+  tab.set_frame_rate(4)
+  play_to(tab, 3)
+  tab.run_random_steps(120)
 }

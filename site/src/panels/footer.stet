@@ -2,6 +2,7 @@
 import icons { Icon }
 import widgets/dialog
 import ../session
+import ./help { Help }
 
 action ask_to_start_again() {
   skip if running
@@ -18,7 +19,18 @@ action ask_to_start_again() {
 }
 
 pub view Footer() {
+  var shows_help = false
+
+  fn show_help() {
+    if session.is_running { session.toggle_clock() }
+    @shows_help = true
+  }
+
+  if @shows_help { <Help on.close={@shows_help = false}/> }
   <footer class="row">
+    <button class="small" on.click={show_help()}>
+      <Icon name={icons.book_open}/>"How to play"
+    </button>
     <button class="small" on.click={ask_to_start_again()}>
       <Icon name={icons.rotate_ccw}/>"Start again"
     </button>

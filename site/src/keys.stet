@@ -1,0 +1,33 @@
+// The keyboard shortcuts.
+import widgets/shortcuts { Command }
+import ./panels/toolbox { all_tools }
+import ./rules/calendar
+import ./rules/tools { Tool }
+import ./session
+import ./words
+
+pub type Shortcut = pick_up(tool: Tool) | put_down | undo | play | skip
+
+pub const commands: List<Command<Shortcut>> = List.filled_by(all_tools.size, tool_command) + [
+  Command { id: :put_down, label: "Put the tool down", keys: "escape" },
+  Command { id: :undo, label: "Undo, until the clock moves", keys: "mod+z" },
+  Command { id: :play, label: "Play or pause", keys: "p" },
+  Command { id: :skip, label: "Skip to the next introduction", keys: "n" },
+]
+
+fn tool_command(at: Size) -> Command<Shortcut> {
+  Command { id: :pick_up(all_tools[at]), label: words.tool_name(all_tools[at]), keys: "{at + 1}" }
+}
+
+var listener = shortcuts.Listener()
+
+pub fn press(event: KeyEvent) {
+  shortcut = @listener.press(event, commands) else return
+  match shortcut {
+    :pick_up(tool) => session.toggle_tool(tool)
+    :put_down => if session.tool is some(tool) { session.toggle_tool(tool) }
+    :undo => session.undo_job()
+    :play => session.toggle_clock()
+    :skip => session.skip_to(calendar.next_introduction(session.current))
+  }
+}
