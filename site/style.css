@@ -25,3 +25,6 @@ body { background: var(--paper); color: var(--ink) }
 button:not(.primary, .plain, .ghost, .link, .danger) { background: var(--sheet); border: 1px solid var(--rule) }
 button:not(.primary, .plain, .ghost, .link, .danger, :disabled):hover { border-color: var(--ink) }
 button:not(.plain)[aria-pressed="true"] { background: var(--ink); border-color: var(--ink); color: var(--sheet) }
+
+/* The zoom buttons go in the sky, where they cover nothing that can be built on. */
+.stage :has(> button[aria-label="Zoom in"]) { inset: 0.4rem 0.4rem auto auto }

@@ -1,3 +1,4 @@
+import extra/zoomable { Zoomable }
 import widgets/dialog
 import widgets/toasts
 import ./keys
@@ -22,7 +23,7 @@ view Page() {
     </div>
     <div class="middle">
       <div class="stage">
-        <Scene/>
+        <Zoomable label="The hillside" most={3.0}><Scene/></Zoomable>
         <News/>
       </div>
       <Toolbox/>

@@ -62,3 +62,16 @@ test "clicking at random breaks nothing" {
   play_to(tab, 3)
   tab.run_random_steps(120)
 }
+
+test "with the picture zoomed in, a click builds and a drag doesn't" {
+  tab = open_tab("/")
+  tab.resize(1440, 840)
+  tab.click("Bench")
+  tab.click("Zoom in")
+  wait(1s)
+  tab.drag("Build a bench on Fig Tree Landing", "Build a bench on Halfway Landing")
+  expect text_of(tab, ".stones") == "4 stones"
+  wait(1s)
+  tab.click("Build a bench on Fig Tree Landing")
+  expect text_of(tab, ".stones, .when") == "2 stones | Day 1, tick 22"
+}

@@ -3,3 +3,9 @@
 p { margin: 0; line-height: 1.2; text-align: center }
 strong { display: block; font-size: 0.72rem; color: var(--primary-text) }
 q { font: italic 1rem/1.1 var(--font-heading) }
+
+/* A small picture has no room for a caption, so that goes below it. */
+@media (width < 36rem) {
+  .news { position: static; gap: 0; justify-items: stretch }
+  .greeting { justify-content: space-between; border-radius: 0; box-shadow: none }
+}

@@ -8,3 +8,8 @@
 path { stroke: #fff; stroke-width: 2.2; stroke-linecap: round }
 .target:is(:hover, :focus-visible) .sketch { opacity: 1; filter: drop-shadow(0 0 4px #fff) }
 .target:is(:hover, :focus-visible) .knob { scale: 1.35 }
+
+/* The picture is small on a phone, and a finger needs more to aim at. */
+@media (width < 36rem) {
+  .knob, path, .targets:not(.taking-down) .reach { scale: 1.6 }
+}
