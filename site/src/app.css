@@ -16,6 +16,7 @@ main {
 
 h1 { margin: 0; font: 700 2.1rem/1 var(--font-heading) }
 h1 span { display: block; font-size: 1.5rem; font-style: italic; font-weight: 400; color: var(--primary-text) }
+header p { margin: 0.4rem 0 0; line-height: 1.3; color: var(--muted-foreground) }
 
 .left { overflow-y: auto; scrollbar-width: thin }
 

@@ -14,7 +14,10 @@ import ./picture/scene { Scene }
 view Page() {
   <main class="light" on.keydown={keys.press(event)}>
     <div class="left">
-      <header><h1>"Meet Me " <span>"on the Landing"</span></h1></header>
+      <header>
+        <h1>"Meet Me " <span>"on the Landing"</span></h1>
+        <p>"Introduce the whole hillside, in as few days as you can."</p>
+      </header>
       <div class="story-area"><Story/></div>
       <div class="rest">
         <Neighbors/>

@@ -178,9 +178,11 @@ pub fn toggle_pair(pair: Pair) {
 pub fn point_out(who: Resident?) { @pointed_out = who }
 
 pub fn welcome() {
+  newcomer = @current.newcomer() else return
   @current.welcome()
   @history.clear()
-  @open_pair = none
+  @news = []
+  @open_pair = Pair { first: :baker, second: newcomer }
   enter(:paused)
   save()
 }

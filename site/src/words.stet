@@ -22,7 +22,7 @@ pub fn tool_advice(tool: Tool) -> Text {
     :build(:landing) => "A landing is somewhere to meet, and somewhere for new flights to end."
     :build(:door) => "A side door opens a top floor onto the next landing up, with no steps at all."
     :build(:bench) =>
-      "Everyone stays {bench_ticks} ticks on a landing with a bench, and not {landing_ticks}."
+      "A bench holds everyone for {bench_ticks} ticks, where a bare landing takes {landing_ticks}."
     :take_down => "Take down anything of yours, and get all its stones back. The old stairs stay."
   }
 }
@@ -68,7 +68,7 @@ pub fn explanation(outlook: Outlook, now: Int) -> Text {
       "They meet on {landing_name(site)} in {(tick - now).with_noun("tick", "ticks")}."
     :stranded(who) => "{who.called} is staying home until there are stairs for the whole round."
     :apart => "Their rounds have no landing in common. One of them needs a different route."
-    :out_of_step => "Their rounds cross, but they're never on one landing at the same tick."
+    :out_of_step => "Their rounds cross, but they're never on one landing at the same tick. A bench would change their rhythm."
   }
 }
 

@@ -6,7 +6,8 @@ with test_tabs
 test "the calendar shows how the baker and the widow keep missing each other" {
   tab = open_tab("/")
   expect text_of(tab, ".names") == "Bruno & Odile" and text_of(tab, ".when") == "Never"
-  expect tab.is_visible("Their rounds cross, but they're never on one landing at the same tick.")
+  expect text_of(tab, ".explanation")
+    == "Their rounds cross, but they're never on one landing at the same tick. A bench would change their rhythm."
   expect text_of(tab, ".lane small span") == "Fig Tree Landing | Halfway Landing"
   fig_tree = ".lane:nth-of-type(1) .strip"
   expect drawn_ticks(tab, fig_tree, ".who-baker") == [22, 91, 142, 211, 262, 331, 382, 451]

@@ -51,6 +51,8 @@ view Ending(days: Int) {
     "It took {days.with_noun("day", "days")}. "
     if days < chapters.masons_days {
       "The old mason, who needed {chapters.masons_days}, takes off his hat."
+    } else if days == chapters.masons_days {
+      "That's just what the old mason needed. Could you beat him?"
     } else {
       "The old mason did it in {chapters.masons_days}, and thinks that you could be quicker."
     }

@@ -29,10 +29,10 @@ test "a newcomer brings the stones that were promised, and stays home until ther
   expect tab.is_visible("Falco is staying home until there are stairs for the whole round.")
 }
 
-test "the calendar says when two rounds don't cross at all" {
+test "a newcomer's first row opens, and says when two rounds don't cross at all" {
   tab = open_tab("/")
   play_to(tab, 3)
-  tab.click(css(".names", text: "Bruno & Ines"))
+  expect text_of(tab, ".open .names") == "Bruno & Ines"
   expect tab.has_text(css(".explanation"), "Their rounds have no landing in common.")
 }
 

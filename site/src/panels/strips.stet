@@ -12,6 +12,8 @@ live dawns = [0, 1].map(ahead => (day_of(session.tick) + ahead) * ticks_per_day)
 pub view Ruler() {
   <div class="ruler" aria-hidden="true">
     for dawn in @dawns {
+      // A label that's too near either end would be cut in half.
+      if not (10.0 < percent(dawn - session.tick) < 86.0) { continue }
       <span style.left="{percent(dawn - session.tick)}%">"Day {day_of(dawn)}"</span>
     }
     <span class="now">"Now"</span>
