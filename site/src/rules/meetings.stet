@@ -70,6 +70,8 @@ proof fn never_again(a: Timetable, b: Timetable, now: Int, settled: Int, period:
 
   if tick > settled + period {
     never_again(a, b, now, settled, period, tick - period)
+
+    // A meeting depends only on where both are on this tick and the one before.
     repeats(a, period, tick)
     repeats(b, period, tick)
     repeats(a, period, tick - 1)

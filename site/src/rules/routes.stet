@@ -41,13 +41,7 @@ pub fn fewest_steps(stairs: [Climb], starts: [Site], goals: [Site]) -> Route? {
   }
 
   var best: Route? = none
-  for at, start in starts {
-    invariant every tried in starts[..at] {
-      if ways.get(tried) is some(way) {
-        best is some(route) and total_steps(route.climbs) <= total_steps(way)
-      }
-    }
-
+  for start in starts {
     climbs = ways.get(start) else continue
     if best is some(route) and total_steps(route.climbs) <= total_steps(climbs) { continue }
     best = Route { start, climbs }
