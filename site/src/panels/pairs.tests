@@ -1,5 +1,5 @@
 import test_tabs { css, open_tab, role, wait }
-import ../helpers { drawn_ticks, text_of, work }
+import ../helpers { drawn_ticks, follow_hint, play_to, text_of, work }
 
 with test_tabs
 
@@ -67,4 +67,26 @@ test "Undo brings back a forecast, even if the job had sent someone home" {
   expect tab.attribute(css(".walker.who-widow"), "opacity") == "0"
   tab.click("Undo")
   expect text_of(tab, ".when") == "Day 4, tick 931"
+}
+
+test "a preview draws the meetings and the route that the job would bring" {
+  tab = open_tab("/")
+  job = "Build a flight from Millstone Landing to Swallow Landing"
+  widows_trail = css(".trail.who-widow .thread")
+  before = tab.attribute(widows_trail, "d")
+  tab.click("Flight")
+  tab.focus(job)
+  expect drawn_ticks(tab, ".pair .strip", ".meeting") == [61]
+  previewed = tab.attribute(widows_trail, "d")
+  tab.click(job)
+  expect previewed != before and previewed == tab.attribute(widows_trail, "d")
+}
+
+test "with two introductions ahead, Skip stops at the nearer" {
+  tab = open_tab("/")
+  play_to(tab, 2)
+  follow_hint(tab, 2)
+  expect text_of(tab, "[aria-label='Yet to meet'] .when") == "Day 9, tick 2,072 | Day 1, tick 223"
+  tab.click("Skip to the next introduction")
+  expect tab.texts(role(:timer)) == ["Day 1 tick 223"] and tab.is_visible("Odile meets Falco")
 }

@@ -10,6 +10,7 @@ test "the clock stops itself when the last strangers meet, and only then" {
   tab.click("Play")
   wait(3s)
   expect tab.texts(role(:timer)) == ["Day 1 tick 22"] and tab.is_visible("Welcome Falco")
+  expect tab.count(css(".lantern")) == 0
   tab.click("Play")
   wait(1030ms)
   expect tab.texts(role(:timer)) == ["Day 1 tick 47"]
@@ -52,5 +53,12 @@ test "the hints win the game, in as many days as the mason says" {
   introduce_everyone(tab)
   expect tab.is_visible("The whole hillside is acquainted")
   expect tab.count(css("[aria-label=Acquainted] li")) == 21
+  expect tab.has_text(css(".story"), "It took {chapters.masons_days} days.")
+  expect tab.count(css(".lantern")) > 0
+
+  // Life goes on afterward, and doesn't change the result.
+  tab.click(css(".names", text: "Odile & Ines"))
+  tab.click("Skip to their meeting")
+  expect text_of(tab, "[role=timer] strong") == "Day 42"
   expect tab.has_text(css(".story"), "It took {chapters.masons_days} days.")
 }
