@@ -86,12 +86,14 @@ fn pass_time(seconds: F64) {
   while @tick_share >= 1.0 {
     @tick_share -= 1.0
     run_until(@current.tick + 1)
-    if @current.tick % ticks_between_saves == 0 { save() }
+
+    // A reload may cost a few ticks of walking, but never a meeting.
+    is_meeting = @current.pairs().any(pair => @current.meet_at(pair, @current.tick))
+    if is_meeting or @current.tick % ticks_between_saves == 0 { save() }
 
     // No days are wasted while the player reads that a chapter is over.
     if @current.last_introduction == @current.tick and @current.strangers().is_empty() {
       enter(:paused)
-      save()
     }
   }
 }

@@ -14,6 +14,45 @@ test "a reload keeps the village, the friendships and every forecast, and waits 
   expect text_of(tab, shown_parts) == before
 }
 
+test "the running clock saves every 20 ticks" {
+  (reached, kept) = each((19, 0), (20, 20), (39, 20), (40, 40))
+  tab = open_tab("/")
+  wait(200ms * reached + 100ms)
+  expect tab.texts(role(:timer)) == ["Day 1 tick {reached}"]
+  tab.reload()
+  expect tab.texts(role(:timer)) == ["Day 1 tick {kept}"]
+}
+
+// Bruno and Falco are still strangers, so this meeting doesn't stop the clock.
+test "a reload keeps a first meeting that came between two regular saves" {
+  tab = open_tab("/")
+  play_to(tab, 2)
+  follow_hint(tab, 2)
+  tab.click("Brisk")
+  tab.click("Play")
+  wait(40ms * (232 - 22) + 35ms)
+  expect tab.texts(role(:timer)) == ["Day 1 tick 232"]
+  tab.reload()
+  expect text_of(tab, "[aria-label=Acquainted] .names") == "Bruno & Odile | Odile & Falco"
+  expect tab.texts(role(:timer)) == ["Day 1 tick 223"]
+}
+
+// Their second meeting is on tick 793, and their third on tick 997.
+test "a reload keeps a later meeting too, and doesn't count it again" {
+  tab = open_tab("/")
+  follow_hint(tab, 1)
+  for _ in 0..2 { tab.click("Skip to their meeting") }
+  tab.click("Brisk")
+  tab.click("Play")
+  wait(40ms * (998 - 793) + 35ms)
+  expect text_of(tab, "[role=timer], .times") == "Day 5 tick 998 | ♥ 3"
+  tab.reload()
+  expect text_of(tab, "[role=timer], .times") == "Day 5 tick 997 | ♥ 3"
+  tab.click("Play")
+  wait(2100ms)
+  expect text_of(tab, "[role=timer], .times") == "Day 5 tick 1,007 | ♥ 3"
+}
+
 test "Start again asks first, and then clears everything for good" {
   tab = open_tab("/")
   play_to(tab, 2)
