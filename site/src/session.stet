@@ -30,6 +30,17 @@ pub var is_brisk = false
 // everyone back exactly where they were without ever turning time back.
 var history = undo.History<Game>.new(max_steps: 50)
 
+// Undo never takes back a tick, a newcomer or a meeting. Page tests check this after every event.
+tested claim keeps_the_story(@history, @current)
+
+fn keeps_the_story(jobs: undo.History<Game>, game: Game) -> Bool {
+  var steps = copy jobs, undone = copy game
+  if not steps.undo(edit undone) { return true }
+  undone.tick == game.tick
+    and undone.residents() == game.residents()
+    and game.pairs().all(pair => undone.times_met(pair) == game.times_met(pair))
+}
+
 // The target that the pointer or the focus is on.
 pub var considered: Piece? = none
 

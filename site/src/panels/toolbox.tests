@@ -1,4 +1,5 @@
 import test_tabs { BrowserTab, css, open_tab, role, wait }
+import ../helpers { follow_hint, introduce_everyone, work }
 
 with test_tabs
 
@@ -61,4 +62,43 @@ test "Undo ends once the clock has moved" {
   tab.click("Play")
   wait(1s)
   expect tab.is_disabled("Undo")
+}
+
+test "Undo ends with a skip, so it can't take a meeting back" {
+  tab = open_tab("/")
+  follow_hint(tab, 1)
+  introduce_everyone(tab)
+  expect tab.is_disabled("Undo")
+  tab.press("ctrl+z")
+  expect tab.texts(role(:timer)) == ["Day 1 tick 22"]
+}
+
+test "Undo ends with a welcome, so it can't take the newcomer away" {
+  tab = open_tab("/")
+  follow_hint(tab, 1)
+  introduce_everyone(tab)
+  work(tab, "Bench", "Build a bench on Bell Landing")
+  expect tab.is_enabled("Undo")
+  tab.click("Welcome Falco")
+  expect tab.is_disabled("Undo")
+  work(tab, "Landing", "Build Salt Landing")
+  for _ in 0..2 { tab.press("ctrl+z") }
+  expect tab.count(css(".neighbor")) == 3 and stones(tab) == "6 stones"
+}
+
+test "Undo ends with work in another tab, so it can't erase that work" {
+  (first, second) = (open_tab("/"), open_tab("/"))
+  work(first, "Landing", "Build Salt Landing")
+  expect first.is_enabled("Undo")
+  work(second, "Landing", "Build Lemon Landing")
+  expect first.is_disabled("Undo") and first.texts(css(".stonework .new")) == ["Salt", "Lemon"]
+}
+
+test "a job that's undone stays undone after a reload" {
+  tab = open_tab("/")
+  work(tab, "Landing", "Build Salt Landing")
+  work(tab, "Landing", "Build Lemon Landing")
+  tab.click("Undo")
+  tab.reload()
+  expect tab.texts(css(".stonework .new")) == ["Salt"]
 }
