@@ -31,10 +31,16 @@ pub type Game {
   pub readonly last_introduction: Size,
 }
   claim 2 <= @timetables.size <= Resident.all.size
+  claim every pair, times in @meeting_counts {
+    times >= 0 and Int(pair.first) < Int(pair.second) < @timetables.size
+  }
   // The player never owes stones.
   claim @village.cost() <= allowance(@timetables.size)
 
 pub fn Game.new() -> Game {
+  claim result.tick == 0 and result.timetables.size == 2 and result.village.built.is_empty()
+  claim every pair: Pair { result.times_met(pair) == 0 }
+
   standing = Village()
   timetables: List<Timetable> = [moving_in(standing, :baker, 0), moving_in(standing, :widow, 0)]
   Game { tick: 0, village: standing, timetables, meeting_counts: Map(), last_introduction: 0 }
@@ -45,12 +51,37 @@ fn moving_in(village: Village, resident: Resident, now: Size) -> Timetable {
 }
 
 pub fn Game.residents(self) -> List<Resident> { Resident.all[..@timetables.size] }
-pub fn Game.pairs(self) -> List<Pair> { residents.pairs_among(@timetables.size) }
 pub fn Game.timetable(self, resident: Resident) -> read Timetable { @timetables[Int(resident)] }
 pub fn Game.beat(self, resident: Resident) -> Beat { @timetable(resident).beat_at(@tick) }
 pub fn Game.stones_left(self) -> Int { allowance(@timetables.size) - @village.cost() }
 pub fn Game.times_met(self, pair: Pair) -> Int { @meeting_counts.get(pair) else 0 }
-pub fn Game.strangers(self) -> List<Pair> { @pairs().filter(pair => @times_met(pair) == 0) }
+
+// Whether both have moved in, and the first is the one who came first.
+pub spec fn Game.has_pair(self, pair: Pair) -> Bool {
+  Int(pair.first) < Int(pair.second) < @timetables.size
+}
+
+pub spec fn Game.everyone_has_met(self) -> Bool {
+  every pair: Pair {
+    if @has_pair(pair) { @times_met(pair) > 0 }
+  }
+}
+
+pub fn Game.pairs(self) -> List<Pair> {
+  claim every pair: Pair { result.has(pair) == @has_pair(pair) }
+
+  residents.pairs_among(@timetables.size)
+}
+
+pub fn Game.strangers(self) -> List<Pair> {
+  claim every pair: Pair {
+    result.has(pair) == (@has_pair(pair) and @times_met(pair) == 0)
+  }
+
+  claim result.is_empty() == @everyone_has_met()
+
+  @pairs().filter(pair => @times_met(pair) == 0)
+}
 
 pub fn Game.residents_on(self, site: Site, tick: Int) -> List<Resident> {
   @residents().filter(who => @timetable(who).landing_at(tick) == site)
@@ -104,9 +135,23 @@ fn Game.advance(edit self) {
     @times_met(pair) == (old self).times_met(pair) + (if @meet_at(pair, @tick) { 1 } else { 0 })
   }
 
+  // The score is the day of the last introduction, so later meetings mustn't move it.
+  spec is_introduction = any pair in old @pairs() {
+    (old self).times_met(pair) == 0 and old @meet_at(pair, @tick + 1)
+  }
+
+  claim @last_introduction == if is_introduction { @tick } else { old @last_introduction }
+
   @tick += 1
   before = copy @meeting_counts
-  for pair in @pairs() {
+  pairs = @pairs()
+  for at, pair in pairs {
+    invariant every other in pairs {
+      (@meeting_counts.get(other) else 0)
+        == (before.get(other) else 0)
+          + (if pairs[..at].has(other) and (old self).meet_at(other, @tick) { 1 } else { 0 })
+    }
+
     if not @meet_at(pair, @tick) { continue }
     times = before.get(pair) else 0
     if times == 0 { @last_introduction = @tick }
@@ -127,11 +172,20 @@ pub fn Game.rebuild(edit self, take rebuilt: Village) -> Bool {
 
 // Someone new is ready to move in once everybody here has met.
 pub fn Game.newcomer(self) -> Resident? {
+  claim (result is not none) == (@everyone_has_met() and @timetables.size < Resident.all.size)
+  claim if result is some(resident) { Int(resident) == @timetables.size }
+
   if @strangers().is_empty() { Resident.all.get(@timetables.size) } else { none }
 }
 
 pub fn Game.welcome(edit self) {
-  // A newcomer upsets nobody's plans.
+  // One person moves in, just when everyone has met and there's a home left.
+  spec is_due = (old self).everyone_has_met() and old @timetables.size < Resident.all.size
+  claim @timetables.size == old @timetables.size + (if is_due { 1 } else { 0 })
+  claim identical(self, Game { ..old self, timetables: @timetables })
+
+  // A newcomer knows nobody, and upsets nobody's plans.
+  claim every pair: Pair { (old self).has_pair(pair) or @times_met(pair) == 0 }
   claim every at, timetable in old @timetables { identical(@timetables[at], timetable) }
 
   resident = @newcomer() else return
@@ -139,6 +193,13 @@ pub fn Game.welcome(edit self) {
 }
 
 pub fn Game.is_won(self) -> Bool {
+  claim result == every pair: Pair {
+    if Int(pair.first) < Int(pair.second) { @times_met(pair) > 0 }
+  }
+
+  // Until the last resident has moved in, he's a stranger.
+  prove @timetables.size == Resident.all.size
+    or @times_met(Pair { first: :baker, second: :captain }) == 0
   @timetables.size == Resident.all.size and @strangers().is_empty()
 }
 

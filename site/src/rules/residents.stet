@@ -35,6 +35,14 @@ pub data Pair { first: Resident, second: Resident }
 
 // Every pair among the first `population` residents.
 pub fn pairs_among(population: Int) -> List<Pair> {
+  claim every pair: Pair {
+    result.has(pair) == (Int(pair.first) < Int(pair.second) < population)
+  }
+
+  claim every later in 0..result.size {
+    every earlier in 0..later { result[earlier] != result[later] }
+  }
+
   var pairs = List<Pair>()
   for second in Resident.all[..population] {
     for first in Resident.all[..Int(second)] { pairs.push(Pair { first, second }) }
