@@ -74,9 +74,18 @@ pub const flights: List<Flight> = [
   flight(62, 73, 9), flight(64, 73, 6),
 ]
 
+pub fn flight_between(one: Site, other: Site) -> Flight? {
+  claim every it in flights {
+    (result == it) == ((it.lower, it.upper) == (one, other) or (it.lower, it.upper) == (other, one))
+  }
+
+  claim if result is some(found) { flights.has(found) }
+
+  flights.first_where(it => it.lower == min(one, other) and it.upper == max(one, other))
+}
+
 pub fn steps_between(one: Site, other: Site) -> Steps {
-  found = flights.first_where(it => it.lower == min(one, other) and it.upper == max(one, other))
-  found?.steps else panic("no flight can join those sites")
+  flight_between(one, other)?.steps else panic("no flight can join those sites")
 }
 
 // `front` is the landing that a building's front door opens onto.

@@ -56,6 +56,8 @@ fn is_old(piece: Piece) -> Bool {
 }
 
 pub type Village { pub readonly built: List<Piece> = [] }
+  // The player's pieces are all where the hill has room, and none doubles an old one.
+  claim every piece in @built { all_pieces.has(piece) and not is_old(piece) }
   // Nothing is ever left hanging in the air.
   claim every piece in @built {
     every site in piece.footings() { is_old(:landing(site)) or @built.has(:landing(site)) }
@@ -73,6 +75,12 @@ pub fn Village.has_room_for(self, piece: Piece) -> Bool {
 
 // Returns the village with one more piece, if that can stand there.
 pub fn Village.adding(self, piece: Piece) -> Village? {
+  spec has_footings = every site in piece.footings() { @has(:landing(site)) }
+  claim (result is not none) == (all_pieces.has(piece) and not @has(piece) and has_footings)
+  claim if result is some(larger) {
+    larger.built == @built + [piece] and larger.cost() == @cost() + piece.kind().cost
+  }
+
   if not @has_room_for(piece) { return none }
   Village { built: @built + [piece] }
 }
@@ -80,6 +88,13 @@ pub fn Village.adding(self, piece: Piece) -> Village? {
 // Returns the village without a piece. A landing takes all that stands on it down too.
 pub fn Village.removing(self, piece: Piece) -> Village {
   claim not result.built.has(piece)
+
+  // Nothing else falls, and the old stairs never do.
+  claim every other: Piece {
+    spec stood_on_it = piece is :landing(site) and other.footings().has(site)
+    spec falls = @built.has(piece) and (other == piece or stood_on_it)
+    result.has(other) == (is_old(other) or (@built.has(other) and not falls))
+  }
 
   Village { built: @built.filter(other => other != piece and not falls_with(other, piece)) }
 }
@@ -90,12 +105,26 @@ fn falls_with(piece: Piece, support: Piece) -> Bool {
 
 // The landings that a building opens onto.
 pub fn Village.doors(self, building: Building) -> List<Site> {
+  claim every site: Site {
+    result.has(site)
+      == (site == building.front or (building.sides().has(site) and @has(:door(building, site))))
+  }
+
   [building.front] + building.sides().filter(site => @has(:door(building, site)))
+}
+
+pub fn Village.joins(self, one: Site, other: Site) -> Bool {
+  @has(:flight(min(one, other), max(one, other)))
 }
 
 // Each standing flight, in both directions. They come in the hill's order and not in the order of
 // building, so two villages with the same pieces settle a tie between routes in the same way.
 pub fn Village.stairs(self) -> List<Climb> {
+  claim every climb: Climb {
+    spec steps = hill.flight_between(climb.from, climb.to)?.steps
+    result.has(climb) == (@joins(climb.from, climb.to) and steps == climb.steps)
+  }
+
   var climbs = List<Climb>()
   for it in hill.flights {
     if not @has(:flight(it.lower, it.upper)) { continue }
