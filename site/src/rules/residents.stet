@@ -26,6 +26,11 @@ pub table errands(resident: Resident) -> List<Building> {
 pub data Leg { from: Building, to: Building }
 
 pub fn Resident.legs(self) -> List<Leg> {
+  // A round goes from home to each errand in turn, and back.
+  claim result.size == errands(self).size + 1
+  claim result[0].from == @home and result[result.size - 1].to == @home
+  claim every at, stop in errands(self) { result[at].to == stop and result[at + 1].from == stop }
+
   stops = [@home] + errands(self) + [@home]
   List.filled_by(stops.size - 1, at => Leg { from: stops[at], to: stops[at + 1] })
 }

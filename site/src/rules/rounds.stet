@@ -1,7 +1,7 @@
 // Turns a resident's errands into a timetable, for the village as it stands.
 import ./hill { Building, Site }
 import ./residents { Leg, Resident }
-import ./routes { Route }
+import ./routes { Climb, Route }
 import ./timetable { Beat, Place, Timetable }
 import ./village { Village }
 
@@ -20,6 +20,10 @@ pub fn duration(village: Village, resident: Resident, place: Place) -> Int {
 
 fn route_for(village: Village, leg: Leg) -> Route? {
   routes.fewest_steps(village.stairs(), village.doors(leg.from), village.doors(leg.to))
+}
+
+fn way_on(village: Village, site: Site, goal: Building) -> List<Climb>? {
+  routes.way_from(village.stairs(), site, village.doors(goal))
 }
 
 // The first leg of a resident's round that no stairs serve.
@@ -68,7 +72,7 @@ fn rest_of_leg(village: Village, resident: Resident, beat: Beat) -> List<Beat>? 
   match beat.place {
     :indoors(_) => here
     :landing(site) | :flight(_, site) => {
-      route = try routes.fewest_steps(village.stairs(), [site], village.doors(goal))
+      route = Route { start: site, climbs: try way_on(village, site, goal) }
       onward = places_on(route, goal).filter(place => place != beat.place)
       here + beats_along(village, resident, beat.leg, onward)
     }

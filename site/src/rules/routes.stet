@@ -31,6 +31,9 @@ pub fn fewest_steps(stairs: [Climb], starts: [Site], goals: [Site]) -> Route? {
     }
   }
 
+  // Someone who asks again on the doorstep is told the same, even if there's a tie.
+  claim if result is some(route) { way_from(stairs, route.start, goals) == route.climbs }
+
   ways = best_ways(stairs, goals)
   prove every start in starts {
     every walk: List<Climb> {
@@ -50,6 +53,32 @@ pub fn fewest_steps(stairs: [Climb], starts: [Site], goals: [Site]) -> Route? {
   best
 }
 
+// Returns the shortest way from one site to any of the goals.
+pub fn way_from(stairs: [Climb], site: Site, goals: [Site]) -> List<Climb>? {
+  claim if result is some(way) { leads(stairs, site, way, goals) }
+  claim every walk: List<Climb> {
+    if leads(stairs, site, walk, goals) {
+      result is some(way) and total_steps(way) <= total_steps(walk)
+    }
+  }
+
+  ways = best_ways(stairs, goals)
+  prove every walk: List<Climb> {
+    if leads(stairs, site, walk, goals) { is_within(ways, site, total_steps(walk)) }
+  } by {
+    no_walk_is_shorter(stairs, goals, ways, site, walk)
+  }
+
+  ways.get(site)
+}
+
+// Someone who asks again at the next landing is told the rest of the same way.
+pub proof fn way_goes_on(stairs: [Climb], site: Site, goals: [Site]) {
+  claim if way_from(stairs, site, goals) is some(way) and not way.is_empty() {
+    way_from(stairs, way[0].to, goals) is some(rest) and rest == way[1..]
+  }
+}
+
 // The best way to a goal that's known so far, from each site that has one.
 type Ways = Map<Site, List<Climb>>
 
@@ -58,10 +87,19 @@ fn best_ways(stairs: [Climb], goals: [Site]) -> Ways {
   claim every site, walk in result { leads(stairs, site, walk, goals) }
   claim every goal in goals { is_within(result, goal, 0) }
   claim every climb in stairs { not is_shortcut(result, climb) }
+  claim every _, way in result {
+    way.is_empty() or (result.get(way[0].to) is some(rest) and rest == way[1..])
+  }
 
   var ways: Ways = Map()
   for goal in goals { ways[goal] = [] }
   while stairs.first_where(climb => is_shortcut(ways, climb)) is some(shortcut) {
+    invariant every _, way in ways {
+      way.is_empty()
+        or (ways.get(way[0].to) is some(rest)
+          and (rest == way[1..] or total_steps(rest) < total_steps(way[1..])))
+    }
+
     onward = ways.get(shortcut.to) else panic("a shortcut leads to a known way")
     ways[shortcut.from] = [shortcut] + onward
   }
