@@ -4,6 +4,9 @@ import ./residents { Leg, Resident }
 import ./routes { Climb, Route }
 import ./timetable { Beat, Place, Timetable }
 import ./village { Village }
+import ./walking { follows, has_round, has_way_on, obeys, place_after, ticks_in }
+
+part proofs/rounds
 
 pub const landing_ticks = 3
 pub const bench_ticks = 12
@@ -11,6 +14,8 @@ pub const indoor_ticks = 6
 
 // How many ticks a resident spends in a place.
 pub fn duration(village: Village, resident: Resident, place: Place) -> Int {
+  claim result == ticks_in(village, resident, place) and result > 0
+
   match place {
     :indoors(_) => indoor_ticks
     :landing(site) => if village.has(:bench(site)) { bench_ticks } else { landing_ticks }
@@ -18,21 +23,29 @@ pub fn duration(village: Village, resident: Resident, place: Place) -> Int {
   }
 }
 
-fn route_for(village: Village, leg: Leg) -> Route? {
+pub fn route_for(village: Village, leg: Leg) -> Route? {
   routes.fewest_steps(village.stairs(), village.doors(leg.from), village.doors(leg.to))
 }
 
-fn way_on(village: Village, site: Site, goal: Building) -> List<Climb>? {
+pub fn way_on(village: Village, site: Site, goal: Building) -> List<Climb>? {
   routes.way_from(village.stairs(), site, village.doors(goal))
 }
 
 // The first leg of a resident's round that no stairs serve.
 pub fn blocked_leg(village: Village, resident: Resident) -> Leg? {
+  claim (result is none) == has_round(village, resident)
+
   resident.legs().first_where(leg => route_for(village, leg) is none)
 }
 
 // The route of each leg. There are none if any leg is blocked, since the resident then stays home.
 pub fn routes_of(village: Village, resident: Resident) -> List<Route> {
+  claim if has_round(village, resident) {
+    are_routes_of(village, resident, result)
+  } else {
+    result.is_empty()
+  }
+
   var found = List<Route>()
   for leg in resident.legs() { found.push(route_for(village, leg) else return []) }
   found
@@ -46,35 +59,68 @@ pub fn at_home(resident: Resident) -> Beat {
 // Plans every tick from `now`, when the resident is at `beat`. They carry on from there if they
 // can, and otherwise start again from home.
 pub fn plan(village: Village, resident: Resident, now: Size, beat: Beat) -> Timetable {
-  var round = List<Beat>()
-  for leg, route in routes_of(village, resident) {
-    round.append(beats_along(village, resident, leg, places_on(route, resident.legs()[leg].to)))
-  }
+  claim result.since == now and obeys(village, resident, result)
+  spec carries_on = has_round(village, resident) and has_way_on(village, resident, beat)
+  claim result.beat_at(now) == if carries_on { beat } else { at_home(resident) }
 
   home = at_home(resident)
-  if round.is_empty() { return Timetable { since: now, lead_in: [], round: [home] } }
+  chosen = routes_of(village, resident)
+  if chosen.is_empty() { return Timetable { since: now, lead_in: [], round: [home] } }
+  round = legs_from(village, resident, chosen, 0)
   lead_in = match rest_of_leg(village, resident, beat) {
-    some(rest) => [beat] + rest + round.filter(later => later.leg > beat.leg)
+    some(rest) => rest + legs_from(village, resident, chosen, beat.leg + 1)
     none => [home]
   }
 
-  Timetable { since: now, lead_in, round }
+  prove is_walk(village, resident, lead_in)
+  planned = Timetable { since: now, lead_in, round }
+  proof goes_on_for_ever(village, resident, planned)
+  planned
 }
 
-// The beats that follow `beat` up to the end of its leg. Someone on a flight finishes it, and takes
-// the fewest steps from there.
+// The beats from the start of the leg `first` to the end of the round.
+fn legs_from(village: Village, resident: Resident, chosen: [Route], first: Int) -> List<Beat> {
+  proved require are_routes_of(village, resident, chosen) and 0 <= first <= chosen.size
+  claim if first == chosen.size {
+    result.is_empty()
+  } else {
+    runs(village, resident, result, setting_out(first, chosen[first]), chosen.size - 1)
+  }
+
+  var beats = List<Beat>()
+  for leg in first..chosen.size {
+    invariant if leg == first {
+      beats.is_empty()
+    } else {
+      runs(village, resident, beats, setting_out(first, chosen[first]), leg - 1)
+    }
+
+    proof from_the_door(village, resident.legs()[leg])
+    beats.append(beats_along(village, resident, setting_out(leg, chosen[leg]), chosen[leg].climbs))
+  }
+
+  beats
+}
+
+fn setting_out(leg: Int, route: Route) -> Beat { arriving(leg, :landing(route.start)) }
+fn arriving(leg: Int, place: Place) -> Beat { Beat { leg, place, elapsed: 0 } }
+
+// The beats from `beat` to the end of its leg. Someone on a flight finishes it, and takes the
+// fewest steps from there.
 fn rest_of_leg(village: Village, resident: Resident, beat: Beat) -> List<Beat>? {
+  claim (result is not none) == has_way_on(village, resident, beat)
+  claim if result is some(rest) { runs(village, resident, rest, beat, beat.leg) }
+
   legs = resident.legs()
   goal = (try legs.get(beat.leg)).to
   if beat.elapsed < 0 or not can_stand(village, beat.place, goal) { return none }
-  here =
-    beats_along(village, resident, beat.leg, [beat.place]).filter(it => it.elapsed > beat.elapsed)
   match beat.place {
-    :indoors(_) => here
-    :landing(site) | :flight(_, site) => {
-      route = Route { start: site, climbs: try way_on(village, site, goal) }
-      onward = places_on(route, goal).filter(place => place != beat.place)
-      here + beats_along(village, resident, beat.leg, onward)
+    :indoors(_) => stay(village, resident, beat)
+    :landing(site) => beats_along(village, resident, beat, try way_on(village, site, goal))
+    :flight(_, site) => {
+      way = try way_on(village, site, goal)
+      stay(village, resident, beat)
+        + beats_along(village, resident, arriving(beat.leg, :landing(site)), way)
     }
   }
 }
@@ -83,23 +129,52 @@ fn can_stand(village: Village, place: Place, goal: Building) -> Bool {
   match place {
     :indoors(building) => building == goal
     :landing(site) => village.has(:landing(site))
-    :flight(from, to) => village.has(:flight(min(from, to), max(from, to)))
+    :flight(from, to) => village.joins(from, to)
   }
 }
 
-fn places_on(route: Route, goal: Building) -> List<Place> {
-  var places: List<Place> = [:landing(route.start)]
-  for climb in route.climbs {
-    places.push(:flight(climb.from, climb.to))
-    places.push(:landing(climb.to))
+// The beats from `start`, which is on a landing, along `way` to the end of the call that it leads
+// to.
+fn beats_along(village: Village, resident: Resident, start: Beat, way: [Climb]) -> List<Beat> {
+  proved require 0 <= start.leg < resident.legs().size
+  proved require is_way_on(village, start.place, way, resident.legs()[start.leg].to)
+  claim runs(village, resident, result, start, start.leg)
+
+  goal = resident.legs()[start.leg].to
+  var beats = stay(village, resident, start)
+  for at, climb in way {
+    invariant is_walk(village, resident, beats) and beats[0] == start
+    invariant last(beats).leg == start.leg and is_over(village, resident, last(beats))
+    invariant is_way_on(village, last(beats).place, way[at..], goal)
+
+    proof first_climb(village, last(beats).place, way[at..], goal)
+    move_on(edit beats, village, resident, :flight(climb.from, climb.to))
+    move_on(edit beats, village, resident, :landing(climb.to))
   }
 
-  places.push(:indoors(goal))
-  places
+  move_on(edit beats, village, resident, :indoors(goal))
+  beats
 }
 
-fn beats_along(village: Village, resident: Resident, leg: Int, places: [Place]) -> List<Beat> {
-  places.flat_map(place => {
-    List.filled_by(duration(village, resident, place), elapsed => Beat { leg, place, elapsed })
-  })
+// Adds the whole of a stay in the next place.
+fn move_on(edit beats: List<Beat>, village: Village, resident: Resident, place: Place) {
+  proved require is_walk(village, resident, beats)
+  proved require follows(village, resident, last(beats), arriving(last(beats).leg, place))
+  claim is_walk(village, resident, beats) and beats[0] == (old beats)[0]
+  claim last(beats).leg == last(old beats).leg and last(beats).place == place
+  claim last(beats).elapsed == ticks_in(village, resident, place) - 1
+
+  beats.append(stay(village, resident, arriving(beats[beats.size - 1].leg, place)))
+}
+
+// The beats from `beat` until it's time to leave that place.
+fn stay(village: Village, resident: Resident, beat: Beat) -> List<Beat> {
+  proved require 0 <= beat.leg < resident.legs().size
+  claim is_walk(village, resident, result) and result[0] == beat
+  claim last(result).leg == beat.leg and last(result).place == beat.place
+  claim last(result).elapsed == max(ticks_in(village, resident, beat.place) - 1, beat.elapsed)
+
+  // Someone whose bench has been taken away may have stayed too long already.
+  ticks = max(duration(village, resident, beat.place) - beat.elapsed, 1)
+  List.filled_by(ticks, later => Beat { ..beat, elapsed: beat.elapsed + later })
 }
