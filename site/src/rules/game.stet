@@ -6,6 +6,7 @@ import ./residents { Pair, Resident }
 import ./rounds
 import ./timetable { Beat, Timetable }
 import ./village { Piece, Village }
+import ./walking { has_round, has_way_on, obeys }
 
 pub const ticks_per_day = 240
 
@@ -31,11 +32,16 @@ pub type Game {
   pub readonly last_introduction: Size,
 }
   claim 2 <= @timetables.size <= Resident.all.size
+  // Only people who live here can have met.
   claim every pair, times in @meeting_counts {
     times >= 0 and Int(pair.first) < Int(pair.second) < @timetables.size
   }
   // The player never owes stones.
   claim @village.cost() <= allowance(@timetables.size)
+  // Everyone walks by the rules, in the village as it stands now.
+  claim every at, timetable in @timetables {
+    timetable.since <= @tick and obeys(@village, Resident.all[at], timetable)
+  }
 
 pub fn Game.new() -> Game {
   claim result.tick == 0 and result.timetables.size == 2 and result.village.built.is_empty()
@@ -162,7 +168,23 @@ fn Game.advance(edit self) {
 // Replaces the village and replans every round. Returns false if there aren't the stones for it.
 pub fn Game.rebuild(edit self, take rebuilt: Village) -> Bool {
   // Building takes no time, and neither makes nor breaks a friendship.
-  claim @tick == old @tick and identical(@meeting_counts, old @meeting_counts)
+  claim identical(self, Game { ..old self, village: @village, timetables: @timetables })
+  claim @timetables.size == old @timetables.size
+
+  // A job is done just when there are the stones for it. Game's own claim then ties every timetable
+  // to the new village.
+  claim result == (old rebuilt.cost() <= allowance(@timetables.size))
+  claim if result { identical(@village, old rebuilt) } else { identical(self, old self) }
+
+  // It only moves those who are left with no way on, and they go home.
+  claim if result {
+    every at, timetable in old @timetables {
+      spec who = Resident.all[at]
+      spec beat = timetable.beat_at(@tick)
+      spec carries_on = has_round(@village, who) and has_way_on(@village, who, beat)
+      @timetables[at].beat_at(@tick) == if carries_on { beat } else { rounds.at_home(who) }
+    }
+  }
 
   if rebuilt.cost() > allowance(@timetables.size) { return false }
   @timetables = @residents().map(who => rounds.plan(rebuilt, who, @tick, @beat(who)))
@@ -184,7 +206,11 @@ pub fn Game.welcome(edit self) {
   claim @timetables.size == old @timetables.size + (if is_due { 1 } else { 0 })
   claim identical(self, Game { ..old self, timetables: @timetables })
 
-  // A newcomer knows nobody, and upsets nobody's plans.
+  // A newcomer starts at home, knows nobody, and upsets nobody's plans.
+  claim every at in old @timetables.size..@timetables.size {
+    @timetables[at].beat_at(@tick) == rounds.at_home(Resident.all[at])
+  }
+
   claim every pair: Pair { (old self).has_pair(pair) or @times_met(pair) == 0 }
   claim every at, timetable in old @timetables { identical(@timetables[at], timetable) }
 

@@ -34,6 +34,17 @@ test "rebuilding in the middle of a chat doesn't count it twice" {
   expect game.times_met(baker_and_widow) == 1
 }
 
+// On tick 30 both are on the flight up to Halfway, and she hasn't yet chosen her way on from there.
+test "rebuilding leaves people in mid-stride, and they take the new way from the next landing" {
+  var game = Game()
+  game.run_until(30)
+  before = game.saved().beats
+  expect game.rebuild(from_pieces([:flight(55, 64)]))
+  expect game.saved().beats == before
+  game.run_until(46)
+  expect game.beat(:widow) == Beat { leg: 0, place: :flight(44, 55), elapsed: 0 }
+}
+
 test "the last stone can be spent, but no more" {
   var game = Game()
   expect game.rebuild(from_pieces([:bench(33), :bench(44)]))
