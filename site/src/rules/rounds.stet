@@ -1,7 +1,7 @@
 // Turns a resident's errands into a timetable, for the village as it stands.
 import ./hill { Building, Site }
 import ./residents { Leg, Resident }
-import ./routes { Climb, Route }
+import ./routes { Climb, Route, total_steps }
 import ./timetable { Beat, Place, Timetable }
 import ./village { Village }
 import ./walking { follows, has_round, has_way_on, obeys, place_after, ticks_in }
@@ -24,10 +24,29 @@ pub fn duration(village: Village, resident: Resident, place: Place) -> Int {
 }
 
 pub fn route_for(village: Village, leg: Leg) -> Route? {
+  claim if result is some(route) {
+    village.doors(leg.from).has(route.start) and village.leads(route.start, route.climbs, leg.to)
+  }
+
+  claim every door in village.doors(leg.from) {
+    every walk: List<Climb> {
+      if village.leads(door, walk, leg.to) {
+        result is some(route) and total_steps(route.climbs) <= total_steps(walk)
+      }
+    }
+  }
+
   routes.fewest_steps(village.stairs(), village.doors(leg.from), village.doors(leg.to))
 }
 
 pub fn way_on(village: Village, site: Site, goal: Building) -> List<Climb>? {
+  claim if result is some(way) { village.leads(site, way, goal) }
+  claim every walk: List<Climb> {
+    if village.leads(site, walk, goal) {
+      result is some(way) and total_steps(way) <= total_steps(walk)
+    }
+  }
+
   routes.way_from(village.stairs(), site, village.doors(goal))
 }
 

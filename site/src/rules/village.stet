@@ -135,6 +135,11 @@ pub fn Village.stairs(self) -> List<Climb> {
   climbs
 }
 
+// Whether `walk` goes from a landing to a door of `goal`, by stairs that stand and without a gap.
+pub spec fn Village.leads(self, start: Site, walk: [Climb], goal: Building) -> Bool {
+  routes.leads(@stairs(), start, walk, @doors(goal))
+}
+
 // Builds each piece that can stand, in order, and passes over the others.
 pub fn from_pieces(pieces: [Piece]) -> Village {
   var village = Village()

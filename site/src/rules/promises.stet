@@ -1,0 +1,74 @@
+// What a player can count on seeing, in any game and on any tick to come. These don't mention the
+// planner or the search, so they'd catch a mistake that the rules of walking shared with those.
+import ./game { Game }
+import ./hill { Site }
+import ./residents { Resident }
+import ./routes { Climb, leads, total_steps }
+import ./rounds
+import ./timetable { Beat, Place, Timetable }
+import ./village { Village }
+import ./walking { follows, has_round, has_way_on, obeys, stands }
+
+part proofs/promises
+
+pub proof fn nobody_walks_on_air(game: Game, who: Resident, tick: Int) {
+  require Int(who) < game.timetables.size and tick >= game.tick
+  claim stands(game.village, game.timetable(who).beat_at(tick).place)
+
+  keeps_a_way_on(game.village, who, game.timetable(who), tick)
+}
+
+spec fn adjoins(village: Village, place: Place, next: Place) -> Bool {
+  match (place, next) {
+    (:landing(site), :flight(from, _)) => site == from
+    (:flight(_, to), :landing(site)) => site == to
+    (:landing(site), :indoors(building)) | (:indoors(building), :landing(site)) =>
+      site == building.front or village.has(:door(building, site))
+    else => false
+  }
+}
+
+pub proof fn nobody_jumps(game: Game, who: Resident, tick: Int) {
+  require Int(who) < game.timetables.size and tick > game.tick
+
+  spec place = game.timetable(who).beat_at(tick - 1).place
+  spec next = game.timetable(who).beat_at(tick).place
+  claim next == place or adjoins(game.village, place, next)
+
+  timetable = game.timetable(who)
+  keeps_a_way_on(game.village, who, timetable, tick - 1)
+  if has_round(game.village, who) {
+    one_tick(game.village, who, timetable.beat_at(tick - 1), timetable.beat_at(tick))
+  }
+}
+
+// Whoever sets foot on a flight at `start` is on it for its steps times their pace, and no longer.
+pub proof fn everyone_keeps_their_pace(
+  game: Game,
+  who: Resident,
+  start: Int,
+  tick: Int,
+  from: Site,
+  to: Site,
+) {
+  require Int(who) < game.timetables.size and game.tick < start <= tick
+  require game.timetable(who).beat_at(start - 1).place == :landing(from)
+  require game.timetable(who).beat_at(start).place == :flight(from, to)
+
+  spec arrival = start + (hill.flight_between(from, to)?.steps else 0) * who.pace
+  spec beat = game.timetable(who).beat_at(tick)
+  claim if tick < arrival {
+    beat.place == :flight(from, to) and beat.elapsed == tick - start
+  }
+
+  claim if tick == arrival { beat.place == :landing(to) }
+
+  decreases tick - start
+
+  timetable = game.timetable(who)
+  keeps_a_way_on(game.village, who, timetable, start - 1)
+  one_tick(game.village, who, timetable.beat_at(start - 1), timetable.beat_at(start))
+  if tick > start {
+    everyone_keeps_their_pace(game, who, start, tick - 1, from, to)
+  }
+}
