@@ -2,12 +2,12 @@
 // planner or the search, so they'd catch a mistake that the rules of walking shared with those.
 import ./game { Game }
 import ./hill { Site }
-import ./residents { Resident }
-import ./routes { Climb, leads, total_steps }
-import ./rounds
+import ./residents { Leg, Resident }
+import ./routes { Climb, total_steps }
+import ./rounds { way_on }
 import ./timetable { Beat, Place, Timetable }
 import ./village { Village }
-import ./walking { follows, has_round, has_way_on, obeys, stands }
+import ./walking { follows, has_round, has_way_on, obeys, stands, ticks_in }
 
 part proofs/promises
 
@@ -71,4 +71,46 @@ pub proof fn everyone_keeps_their_pace(
   if tick > start {
     everyone_keeps_their_pace(game, who, start, tick - 1, from, to)
   }
+}
+
+spec fn ticks_on_flights(timetable: Timetable, start: Int, end: Int) -> Int {
+  require 0 <= start and end <= Int.max_value()
+  decreases max(end - start, 0)
+
+  if start >= end { return 0 }
+  here = if timetable.beat_at(start).place is :flight(_, _) { 1 } else { 0 }
+  here + ticks_on_flights(timetable, start + 1, end)
+}
+
+// Someone leaves one building after the tick `left`, and is next indoors on the tick `arrived`. No
+// other `walk` between those buildings, from any `door`, would have saved them a step.
+pub proof fn nobody_takes_the_long_way(
+  game: Game,
+  who: Resident,
+  leg: Leg,
+  left: Int,
+  arrived: Int,
+  door: Site,
+  walk: List<Climb>,
+) {
+  require Int(who) < game.timetables.size and game.tick <= left < arrived - 1
+  require game.timetable(who).beat_at(left).place == :indoors(leg.from)
+  require every tick in left + 1..arrived {
+    game.timetable(who).beat_at(tick).place is not :indoors(_)
+  }
+
+  require game.timetable(who).beat_at(arrived).place == :indoors(leg.to)
+  claim who.legs().has(leg)
+  claim if game.village.doors(leg.from).has(door) and game.village.leads(door, walk, leg.to) {
+    ticks_on_flights(game.timetable(who), left + 1, arrived) <= total_steps(walk) * who.pace
+  }
+
+  timetable = game.timetable(who)
+  prove timetable.beat_at(left + 1).place is not :indoors(_)
+  prove has_round(game.village, who)
+  keeps_a_way_on(game.village, who, timetable, left)
+  keeps_a_way_on(game.village, who, timetable, arrived)
+  sets_out(game.village, who, timetable.beat_at(left), timetable.beat_at(left + 1))
+  climbs_what_is_left(game.village, who, timetable, left + 1, arrived)
+  prove who.legs()[timetable.beat_at(left + 1).leg] == leg
 }

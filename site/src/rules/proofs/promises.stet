@@ -24,3 +24,64 @@ proof fn keeps_a_way_on(village: Village, who: Resident, timetable: Timetable, t
     one_tick(village, who, timetable.beat_at(tick - 1), timetable.beat_at(tick))
   }
 }
+
+spec fn steps_left(village: Village, who: Resident, leg: Int, site: Site) -> Int {
+  if not (0 <= leg < who.legs().size) { return 0 }
+  way = way_on(village, site, who.legs()[leg].to) else return 0
+  total_steps(way)
+}
+
+// The ticks that someone at `beat` has yet to spend on flights, before they're next indoors.
+spec fn climbing_left(village: Village, who: Resident, beat: Beat) -> Int {
+  opaque
+
+  match beat.place {
+    :indoors(_) => 0
+    :landing(site) => steps_left(village, who, beat.leg, site) * who.pace
+    :flight(_, site) => max(ticks_in(village, who, beat.place) - beat.elapsed, 1)
+      + steps_left(village, who, beat.leg, site) * who.pace
+  }
+}
+
+proof fn sets_out(village: Village, who: Resident, beat: Beat, next: Beat) {
+  require has_way_on(village, who, beat) and follows(village, who, beat, next)
+  require beat.place is :indoors(_) and next.place is not :indoors(_)
+  claim 0 <= next.leg < who.legs().size and beat.place == :indoors(who.legs()[next.leg].from)
+  claim rounds.route_for(village, who.legs()[next.leg]) is some(route)
+    and climbing_left(village, who, next) == total_steps(route.climbs) * who.pace
+}
+
+proof fn counts_down(village: Village, who: Resident, beat: Beat, next: Beat) {
+  require has_way_on(village, who, beat) and follows(village, who, beat, next)
+  require beat.place is not :indoors(_)
+
+  spec climbed = if beat.place is :flight(_, _) { 1 } else { 0 }
+  claim next.leg == beat.leg
+  claim climbing_left(village, who, next) == climbing_left(village, who, beat) - climbed
+
+  if beat.place is :landing(site) {
+    routes.way_goes_on(village.stairs(), site, village.doors(who.legs()[beat.leg].to))
+  }
+}
+
+proof fn climbs_what_is_left(
+  village: Village,
+  who: Resident,
+  timetable: Timetable,
+  start: Int,
+  end: Int,
+) {
+  require obeys(village, who, timetable) and has_round(village, who)
+  require timetable.since <= start <= end and timetable.beat_at(end).place is :indoors(_)
+  require every tick in start..end { timetable.beat_at(tick).place is not :indoors(_) }
+  claim timetable.beat_at(end).leg == timetable.beat_at(start).leg
+  claim ticks_on_flights(timetable, start, end)
+    == climbing_left(village, who, timetable.beat_at(start))
+  decreases end - start
+
+  if start < end {
+    keeps_a_way_on(village, who, timetable, start)
+    counts_down(village, who, timetable.beat_at(start), timetable.beat_at(start + 1))
+    climbs_what_is_left(village, who, timetable, start + 1, end)
+  }
+}
