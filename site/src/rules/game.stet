@@ -6,7 +6,7 @@ import ./residents { Pair, Resident }
 import ./rounds
 import ./timetable { Beat, Timetable }
 import ./village { Piece, Village }
-import ./walking { has_round, has_way_on, obeys }
+import ./walking { obeys, resumed }
 
 pub const ticks_per_day = 240
 
@@ -179,10 +179,8 @@ pub fn Game.rebuild(edit self, take rebuilt: Village) -> Bool {
   // It only moves those who are left with no way on, and they go home.
   claim if result {
     every at, timetable in old @timetables {
-      spec who = Resident.all[at]
-      spec beat = timetable.beat_at(@tick)
-      spec carries_on = has_round(@village, who) and has_way_on(@village, who, beat)
-      @timetables[at].beat_at(@tick) == if carries_on { beat } else { rounds.at_home(who) }
+      @timetables[at].beat_at(@tick)
+        == resumed(@village, Resident.all[at], timetable.beat_at(@tick))
     }
   }
 
@@ -241,7 +239,19 @@ pub data Saved {
 
 pub Saved is Json
 
+pub spec fn Saved.describes(self, game: Game) -> Bool {
+  @tick == game.tick
+    and @last_introduction == game.last_introduction
+    and @built == game.village.built
+    and @beats.size == game.timetables.size
+    and (every at, beat in @beats { beat == game.timetables[at].beat_at(@tick) })
+    and @meeting_counts.size == game.pairs().size
+    and every at, pair in game.pairs() { @meeting_counts[at] == game.times_met(pair) }
+}
+
 pub fn Game.saved(self) -> Saved {
+  claim result.describes(self)
+
   Saved {
     tick: @tick,
     built: @village.built,
@@ -251,8 +261,25 @@ pub fn Game.saved(self) -> Saved {
   }
 }
 
+// Whether this is `game` over again, with everyone's timetable planned afresh from where they were.
+pub spec fn Game.carries_on(self, game: Game) -> Bool {
+  @tick == game.tick
+    and @last_introduction == game.last_introduction
+    and @village == game.village
+    and @timetables.size == game.timetables.size
+    and (every pair: Pair { @times_met(pair) == game.times_met(pair) })
+    and every at, timetable in game.timetables {
+      @timetables[at].beat_at(@tick)
+        == resumed(@village, Resident.all[at], timetable.beat_at(@tick))
+    }
+}
+
 // Returns none if what was saved doesn't add up to a game.
 pub fn Saved.restored(self) -> Game? {
+  claim every game: Game {
+    if @describes(game) { result is some(again) and again.carries_on(game) }
+  }
+
   population = @beats.size
   if population < 2 or population > Resident.all.size { return none }
   standing = village.from_pieces(@built)

@@ -2,7 +2,7 @@
 // planner or the search, so they'd catch a mistake that the rules of walking shared with those.
 import ./game { Game }
 import ./hill { Site }
-import ./residents { Leg, Resident }
+import ./residents { Leg, Pair, Resident }
 import ./routes { Climb, total_steps }
 import ./rounds { way_on }
 import ./timetable { Beat, Place, Timetable }
@@ -113,4 +113,21 @@ pub proof fn nobody_takes_the_long_way(
   sets_out(game.village, who, timetable.beat_at(left), timetable.beat_at(left + 1))
   climbs_what_is_left(game.village, who, timetable, left + 1, arrived)
   prove who.legs()[timetable.beat_at(left + 1).leg] == leg
+}
+
+// A reload isn't a rebuilding, so it mustn't lose anything, or move anyone on any tick to come.
+pub proof fn a_reload_changes_nothing(game: Game, who: Resident, tick: Int) {
+  require Int(who) < game.timetables.size and tick >= game.tick
+  claim if game.saved() returns saved and saved.restored() returns restored {
+    restored is some(again)
+      and again.carries_on(game)
+      and again.timetable(who).beat_at(tick) == game.timetable(who).beat_at(tick)
+  }
+
+  if game.saved() returns saved and saved.restored() returns some(again) {
+    prove again.carries_on(game)
+    prove Resident.all[Int(who)] == who
+    resumes_in_place(game.village, who, game.timetable(who), game.tick)
+    same_future(game.village, who, again.timetable(who), game.timetable(who), game.tick, tick)
+  }
 }

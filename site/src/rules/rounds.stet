@@ -79,8 +79,7 @@ pub fn at_home(resident: Resident) -> Beat {
 // can, and otherwise start again from home.
 pub fn plan(village: Village, resident: Resident, now: Size, beat: Beat) -> Timetable {
   claim result.since == now and obeys(village, resident, result)
-  spec carries_on = has_round(village, resident) and has_way_on(village, resident, beat)
-  claim result.beat_at(now) == if carries_on { beat } else { at_home(resident) }
+  claim result.beat_at(now) == walking.resumed(village, resident, beat)
 
   home = at_home(resident)
   chosen = routes_of(village, resident)

@@ -62,6 +62,16 @@ pub type Village { pub readonly built: List<Piece> = [] }
   claim every piece in @built {
     every site in piece.footings() { is_old(:landing(site)) or @built.has(:landing(site)) }
   }
+  // A reload builds the pieces again in this order, so each comes once, and after its landings.
+  claim is_in_order(@built)
+
+spec fn is_in_order(pieces: [Piece]) -> Bool {
+  piece = pieces.last() else return true
+  earlier = pieces[..pieces.size - 1]
+  is_in_order(earlier)
+    and not earlier.has(piece)
+    and every site in piece.footings() { is_old(:landing(site)) or earlier.has(:landing(site)) }
+}
 
 pub fn Village.new() -> Village { Village {} }
 
@@ -96,11 +106,19 @@ pub fn Village.removing(self, piece: Piece) -> Village {
     result.has(other) == (is_old(other) or (@built.has(other) and not falls))
   }
 
+  proof stays_in_order(@built, piece)
   Village { built: @built.filter(other => other != piece and not falls_with(other, piece)) }
 }
 
 fn falls_with(piece: Piece, support: Piece) -> Bool {
   support is :landing(site) and not is_old(support) and piece.footings().has(site)
+}
+
+proof fn stays_in_order(pieces: [Piece], piece: Piece) {
+  require is_in_order(pieces)
+  claim is_in_order(pieces.filter(other => other != piece and not falls_with(other, piece)))
+
+  if not pieces.is_empty() { stays_in_order(pieces[..pieces.size - 1], piece) }
 }
 
 // The landings that a building opens onto.
@@ -142,8 +160,19 @@ pub spec fn Village.leads(self, start: Site, walk: [Climb], goal: Building) -> B
 
 // Builds each piece that can stand, in order, and passes over the others.
 pub fn from_pieces(pieces: [Piece]) -> Village {
+  spec can_all_stand = is_in_order(pieces)
+    and every piece in pieces { all_pieces.has(piece) and not is_old(piece) }
+  claim if can_all_stand { result.built == pieces }
+
+  prove if can_all_stand {
+    every count in 0..=pieces.size { is_in_order(pieces[..count]) }
+  }
+
   var village = Village()
-  for piece in pieces {
+  for at, piece in pieces {
+    invariant if can_all_stand { village.built == pieces[..at] }
+
+    prove if can_all_stand { is_in_order(pieces[..at + 1]) }
     if village.adding(piece) is some(larger) { village = larger }
   }
 

@@ -70,6 +70,15 @@ pub spec fn has_way_on(village: Village, who: Resident, beat: Beat) -> Bool {
   }
 }
 
+// Where someone who was at `beat` is, once the village has been rebuilt or reloaded.
+pub spec fn resumed(village: Village, who: Resident, beat: Beat) -> Beat {
+  if has_round(village, who) and has_way_on(village, who, beat) {
+    beat
+  } else {
+    rounds.at_home(who)
+  }
+}
+
 // Whether a timetable obeys these rules for ever. Someone with no whole round stays at home.
 pub spec fn obeys(village: Village, who: Resident, timetable: Timetable) -> Bool {
   opaque

@@ -85,3 +85,27 @@ proof fn climbs_what_is_left(
     climbs_what_is_left(village, who, timetable, start + 1, end)
   }
 }
+
+// The rules leave no choice, so two timetables that agree on one tick agree ever after.
+proof fn same_future(
+  village: Village,
+  who: Resident,
+  one: Timetable,
+  other: Timetable,
+  now: Int,
+  tick: Int,
+) {
+  require obeys(village, who, one) and obeys(village, who, other)
+  require one.since <= now and other.since <= now and one.beat_at(now) == other.beat_at(now)
+  claim if tick >= now { one.beat_at(tick) == other.beat_at(tick) }
+  decreases max(tick - now, 0)
+
+  if tick > now { same_future(village, who, one, other, now, tick - 1) }
+}
+
+proof fn resumes_in_place(village: Village, who: Resident, timetable: Timetable, tick: Int) {
+  require obeys(village, who, timetable) and tick >= timetable.since
+  claim walking.resumed(village, who, timetable.beat_at(tick)) == timetable.beat_at(tick)
+
+  keeps_a_way_on(village, who, timetable, tick)
+}
