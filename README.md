@@ -29,7 +29,11 @@ It's written in Stet, whose pages are experimental. It has only been tried in Ch
    depending on who is climbing. A landing takes 3, or 12 with a bench, and a call indoors takes 6.
 2. A predicted meeting happens on exactly that tick, if nothing is rebuilt.
 3. Residents take the route with the fewest steps, between any doors of the two buildings. They
-   don't cut through other buildings, and benches don't sway them.
+   don't cut through other buildings, and benches don't sway them. If two routes tie, they leave by
+   the front door before a side door, and then take the way that the search meets first as it goes
+   through the hill's fixed list of flights. That depends only on which flights and doors stand, and
+   never on the order of building. The old stairs aren't favored: join Cypress to Bell through
+   Spyglass, and Odile goes that way, though it's 14 steps either way.
 4. Passing on a flight never counts as meeting, and nor does being indoors together. One stay
    together on a landing is one meeting.
 5. After rebuilding, people finish the flight that they're on and take the fewest steps from there.

@@ -18,7 +18,8 @@ pub table tool_name(tool: Tool) -> Str {
 
 pub fn tool_advice(tool: Tool) -> Text {
   match tool {
-    :build(:flight) => "A flight joins two landings. People only take it if it saves them steps."
+    :build(:flight) =>
+      "A flight joins two landings. People take it if it saves steps, and may in a tie."
     :build(:landing) => "A landing is somewhere to meet, and somewhere for new flights to end."
     :build(:door) => "A side door opens a top floor onto the next landing up, with no steps at all."
     :build(:bench) =>

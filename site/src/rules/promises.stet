@@ -4,9 +4,9 @@ import ./game { Game }
 import ./hill { Site }
 import ./residents { Leg, Pair, Resident }
 import ./routes { Climb, total_steps }
-import ./rounds { way_on }
+import ./rounds { route_for, way_on }
 import ./timetable { Beat, Place, Timetable }
-import ./village { Village }
+import ./village { Village, same_ways_are_listed_alike }
 import ./walking { follows, has_round, has_way_on, obeys, stands, ticks_in }
 
 part proofs/promises
@@ -113,6 +113,22 @@ pub proof fn nobody_takes_the_long_way(
   sets_out(game.village, who, timetable.beat_at(left), timetable.beat_at(left + 1))
   climbs_what_is_left(game.village, who, timetable, left + 1, arrived)
   prove who.legs()[timetable.beat_at(left + 1).leg] == leg
+}
+
+// Even in a tie, the choice depends only on which flights and doors stand. So benches don't sway
+// it, and nor does the order of building.
+pub proof fn ties_ignore_the_order_of_building(one: Village, other: Village, leg: Leg, site: Site) {
+  require one.has_same_ways_as(other)
+  claim if route_for(one, leg) returns route and route_for(other, leg) returns other_route {
+    route == other_route
+  }
+
+  claim if way_on(one, site, leg.to) returns way and way_on(other, site, leg.to) returns other_way {
+    way == other_way
+  }
+
+  same_ways_are_listed_alike(one, other, leg.from)
+  same_ways_are_listed_alike(one, other, leg.to)
 }
 
 // A reload isn't a rebuilding, so it mustn't lose anything, or move anyone on any tick to come.

@@ -25,10 +25,17 @@ test "a side door cuts out a flight and a landing each way" {
   expect timetable.round.size == 120 - 2 * (18 + 3)
 }
 
-test "a new flight is only taken if it saves steps" {
+test "a new flight is taken if it saves steps, and not if it adds any" {
   expect from_home(from_pieces([:flight(55, 64)]), :widow).landings() == [24, 33, 44, 55, 64, 73]
   longer = from_pieces([:flight(24, 35), :flight(35, 44)])
   expect from_home(longer, :widow).landings() == [24, 33, 44, 53, 64, 73]
+}
+
+// From Cypress to Bell is 8 + 6 steps by the old stairs, and 5 + 9 by Spyglass.
+test "a tie can go to new stairs, whichever was built first" {
+  (lower, upper) = (Piece.flight(53, 62), Piece.flight(62, 73))
+  standing = from_pieces(each([lower, upper], [upper, lower]))
+  expect from_home(standing, :widow).landings() == [24, 33, 44, 53, 62, 73]
 }
 
 test "someone who can't finish their round stays at home" {

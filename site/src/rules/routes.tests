@@ -10,6 +10,12 @@ test "the nearest pair of doors is used" {
   expect fewest_steps(stairs, [1, 2], [3, 4]) == Route { start: 2, climbs: [climb(2, 4, 6)] }
 }
 
+test "a tie between doors goes to the one that's listed first" {
+  stairs = [climb(1, 3, 7), climb(2, 3, 7)]
+  expect fewest_steps(stairs, [1, 2], [3])?.start == 1
+  expect fewest_steps(stairs, [2, 1], [3])?.start == 2
+}
+
 test "two doors on one landing need no steps" {
   expect fewest_steps([climb(1, 2, 5)], [1, 2], [2]) == Route { start: 2, climbs: [] }
 }

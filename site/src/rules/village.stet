@@ -143,6 +143,8 @@ pub fn Village.stairs(self) -> List<Climb> {
     result.has(climb) == (@joins(climb.from, climb.to) and steps == climb.steps)
   }
 
+  claim result == hill.flights.flat_map(it => @climbs_on(it))
+
   var climbs = List<Climb>()
   for it in hill.flights {
     if not @has(:flight(it.lower, it.upper)) { continue }
@@ -151,6 +153,37 @@ pub fn Village.stairs(self) -> List<Climb> {
   }
 
   climbs
+}
+
+pub spec fn Village.climbs_on(self, it: hill.Flight) -> [Climb] {
+  if not @has(:flight(it.lower, it.upper)) { return [] }
+  [
+    Climb { from: it.lower, to: it.upper, steps: it.steps },
+    Climb { from: it.upper, to: it.lower, steps: it.steps },
+  ]
+}
+
+pub spec fn Village.has_same_ways_as(self, other: Village) -> Bool {
+  every piece: Piece {
+    if piece is :flight(_, _) | :door(_, _) { @has(piece) == other.has(piece) }
+  }
+}
+
+pub proof fn same_ways_are_listed_alike(one: Village, other: Village, building: Building) {
+  require one.has_same_ways_as(other)
+  claim one.stairs() == other.stairs() and one.doors(building) == other.doors(building)
+
+  same_climbs(one, other, hill.flights)
+  filter_same(
+    building.sides(),
+    site => one.has(:door(building, site)),
+    site => other.has(:door(building, site)),
+  )
+}
+
+proof fn same_climbs(one: Village, other: Village, flights: [hill.Flight]) {
+  require one.has_same_ways_as(other)
+  claim flights.flat_map(it => one.climbs_on(it)) == flights.flat_map(it => other.climbs_on(it))
 }
 
 // Whether `walk` goes from a landing to a door of `goal`, by stairs that stand and without a gap.

@@ -47,7 +47,7 @@ proof fn sets_out(village: Village, who: Resident, beat: Beat, next: Beat) {
   require has_way_on(village, who, beat) and follows(village, who, beat, next)
   require beat.place is :indoors(_) and next.place is not :indoors(_)
   claim 0 <= next.leg < who.legs().size and beat.place == :indoors(who.legs()[next.leg].from)
-  claim rounds.route_for(village, who.legs()[next.leg]) is some(route)
+  claim route_for(village, who.legs()[next.leg]) is some(route)
     and climbing_left(village, who, next) == total_steps(route.climbs) * who.pace
 }
 
