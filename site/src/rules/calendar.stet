@@ -16,6 +16,12 @@ pub fn outlook(game: Game, pair: Pair) -> Outlook {
     game.forecast(pair) is none
   }
 
+  claim if result is :meeting(tick, site) {
+    every who in [pair.first, pair.second] {
+      game.timetable(who).beat_at(tick).place == :landing(site)
+    }
+  }
+
   if game.forecast(pair) is some(tick) {
     site = game.timetable(pair.first).landing_at(tick) else panic("people only meet on landings")
     return :meeting(tick, site)
@@ -35,8 +41,16 @@ pub fn common_landings(game: Game, pair: Pair) -> List<Site> {
 }
 
 pub fn meetings_on_strip(game: Game, pair: Pair) -> List<Int> {
+  claim every tick: Int {
+    result.has(tick) == (game.tick < tick <= game.tick + strip_ticks and game.meet_at(pair, tick))
+  }
+
   var found = List<Int>()
   for tick in game.tick + 1..=game.tick + strip_ticks {
+    invariant every seen: Int {
+      found.has(seen) == (game.tick < seen < tick and game.meet_at(pair, seen))
+    }
+
     if game.meet_at(pair, tick) { found.push(tick) }
   }
 
@@ -62,5 +76,14 @@ pub fn stays_on_strip(game: Game, who: Resident, site: Site) -> List<Stay> {
 
 // The next tick on which two strangers will meet.
 pub fn next_introduction(game: Game) -> Int? {
+  // Skipping to it passes over no first meeting, and stops on one.
+  claim every pair in game.strangers() {
+    if game.forecast(pair) is some(tick) { result is some(next) and next <= tick }
+  }
+
+  claim if result is some(next) {
+    any pair in game.strangers() { game.forecast(pair) == next }
+  }
+
   game.strangers().filter_map(pair => game.forecast(pair)).min()
 }

@@ -99,6 +99,11 @@ pub fn Game.forecast(self, pair: Pair) -> Int? {
 }
 
 pub fn Game.meet_at(self, pair: Pair, tick: Int) -> Bool {
+  claim if result {
+    spec place = @timetable(pair.first).beat_at(tick).place
+    place is :landing(_) and place == @timetable(pair.second).beat_at(tick).place
+  }
+
   meet_at(@timetable(pair.first), @timetable(pair.second), tick)
 }
 
