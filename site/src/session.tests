@@ -23,6 +23,25 @@ test "the running clock saves every 20 ticks" {
   expect tab.texts(role(:timer)) == ["Day 1 tick {kept}"]
 }
 
+test "stopping the clock saves the very tick" {
+  tab = open_tab("/")
+  wait(1500ms)
+  tab.click(each("Pause", "Bench"))
+  tab.reload()
+  expect tab.texts(role(:timer)) == ["Day 1 tick 7"]
+}
+
+test "a skip stops a running clock, and is saved" {
+  tab = open_tab("/")
+  follow_hint(tab, 1)
+  tab.click("Play")
+  tab.click("Skip to the next introduction")
+  wait(1s)
+  expect text_of(tab, "[role=timer], .times") == "Day 1 tick 22 | ♥ 1"
+  tab.reload()
+  expect text_of(tab, "[role=timer], .times") == "Day 1 tick 22 | ♥ 1"
+}
+
 // Bruno and Falco are still strangers, so this meeting doesn't stop the clock.
 test "a reload keeps a first meeting that came between two regular saves" {
   tab = open_tab("/")

@@ -90,3 +90,23 @@ test "with two introductions ahead, Skip stops at the nearer" {
   tab.click("Skip to the next introduction")
   expect tab.texts(role(:timer)) == ["Day 1 tick 223"] and tab.is_visible("Odile meets Falco")
 }
+
+test "each strip has the diamonds of its own pair" {
+  tab = open_tab("/")
+  play_to(tab, 2)
+  follow_hint(tab, 2)
+  tab.click(css(".names", text: "Odile & Falco"))
+  expect drawn_ticks(tab, ".open .pair .strip", ".meeting") == [223 - 22, 482 - 22]
+  expect tab.count(css(".meeting")) == 2
+}
+
+test "a row names whichever of the two has been cut off" {
+  tab = open_tab("/")
+  play_to(tab, 3)
+  work(tab, "Take down", "Take down Salt Landing")
+  for names in ["Odile & Falco", "Falco & Ines"] {
+    tab.click(css(".names", text: names))
+    expect text_of(tab, ".explanation")
+      == "Falco is staying home until there are stairs for the whole round."
+  }
+}

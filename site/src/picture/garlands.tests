@@ -1,5 +1,5 @@
 import test_tabs { css, open_tab, wait }
-import ../helpers { follow_hint, text_of }
+import ../helpers { follow_hint, introduce_everyone, play_to, text_of }
 
 with test_tabs
 
@@ -17,6 +17,18 @@ test "the second meeting hangs baskets between two homes, and the fifth hangs wa
 
   rope = tab.attribute(css(".garland > .rope"), "d") else ""
   expect rope.starts_with("M 335.0 459.0") and rope.ends_with("585.0 459.0")
+}
+
+test "each pair has its own count, and its own rope between its own homes" {
+  tab = open_tab("/")
+  play_to(tab, 2)
+  follow_hint(tab, 2)
+  introduce_everyone(tab)
+  expect text_of(tab, ".names, .times")
+    == "Bruno & Odile | ♥ 7 | Bruno & Falco | ♥ 1 | Odile & Falco | ♥ 5"
+  expect tab.count(css(".garland")) == 2 and tab.count(css(".washing")) == 2 * 5
+  rope = tab.attribute(css("[data-pair='Odile & Falco'] > .rope"), "d") else ""
+  expect rope.starts_with("M 585.0 459.0") and rope.ends_with("835.0 619.0")
 }
 
 test "a first meeting gets a heart where it was promised, and a greeting that fades" {

@@ -65,6 +65,8 @@ test "a newcomer only moves in once everyone has met, and brings stones" {
   expect game.stones_left() == 8 and game.strangers().size == 2
 }
 
+expect [2, 3, 4, 5, 6, 7].map(population => allowance(population)) == [4, 10, 14, 19, 23, 28]
+
 data Move { tool: Tool, target: u8, ticks_after: u8 }
 
 // Everyone has moved in, and has stairs for their round. The moves then disturb them in mid-stride.
