@@ -294,7 +294,12 @@ pub fn Saved.restored(self) -> Game? {
   timetables =
     List.filled_by(population, at => rounds.plan(standing, Resident.all[at], @tick, @beats[at]))
   var meeting_counts = Map<Pair, Int>()
-  for at, pair in pairs { meeting_counts[pair] = @meeting_counts[at] }
+  for at, pair in pairs {
+    invariant every counted, times in meeting_counts { times >= 0 and pairs.has(counted) }
+
+    meeting_counts[pair] = @meeting_counts[at]
+  }
+
   Game {
     tick: @tick,
     village: standing,

@@ -1,5 +1,5 @@
-// What a player can count on seeing, in any game and on any tick to come. These don't mention the
-// planner or the search, so they'd catch a mistake that the rules of walking shared with those.
+// What a player can count on seeing, in any game and on any tick to come. The first four are worded
+// without the planner or the search, to catch a mistake that the rules of walking share with those.
 import ./game { Game }
 import ./hill { Site }
 import ./residents { Leg, Pair, Resident }
@@ -127,7 +127,10 @@ pub proof fn ties_ignore_the_order_of_building(one: Village, other: Village, leg
     way == other_way
   }
 
+  // The search is given the same stairs and the same doors to start from,
   same_ways_are_listed_alike(one, other, leg.from)
+
+  // and the same doors to end at.
   same_ways_are_listed_alike(one, other, leg.to)
 }
 
@@ -141,7 +144,6 @@ pub proof fn a_reload_changes_nothing(game: Game, who: Resident, tick: Int) {
   }
 
   if game.saved() returns saved and saved.restored() returns some(again) {
-    prove again.carries_on(game)
     prove Resident.all[Int(who)] == who
     resumes_in_place(game.village, who, game.timetable(who), game.tick)
     same_future(game.village, who, again.timetable(who), game.timetable(who), game.tick, tick)

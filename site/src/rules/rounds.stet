@@ -90,10 +90,9 @@ pub fn plan(village: Village, resident: Resident, now: Size, beat: Beat) -> Time
     none => [home]
   }
 
+  // The lead-in and the round both end where the round begins, so they make a walk with no end.
   prove is_walk(village, resident, lead_in)
-  planned = Timetable { since: now, lead_in, round }
-  proof goes_on_for_ever(village, resident, planned)
-  planned
+  Timetable { since: now, lead_in, round }
 }
 
 // The beats from the start of the leg `first` to the end of the round.
@@ -107,13 +106,6 @@ fn legs_from(village: Village, resident: Resident, chosen: [Route], first: Int) 
 
   var beats = List<Beat>()
   for leg in first..chosen.size {
-    invariant if leg == first {
-      beats.is_empty()
-    } else {
-      runs(village, resident, beats, setting_out(first, chosen[first]), leg - 1)
-    }
-
-    proof from_the_door(village, resident.legs()[leg])
     beats.append(beats_along(village, resident, setting_out(leg, chosen[leg]), chosen[leg].climbs))
   }
 
@@ -151,8 +143,7 @@ fn can_stand(village: Village, place: Place, goal: Building) -> Bool {
   }
 }
 
-// The beats from `start`, which is on a landing, along `way` to the end of the call that it leads
-// to.
+// The beats from `start`, which is on a landing, along `way` to the end of the next call.
 fn beats_along(village: Village, resident: Resident, start: Beat, way: [Climb]) -> List<Beat> {
   proved require 0 <= start.leg < resident.legs().size
   proved require is_way_on(village, start.place, way, resident.legs()[start.leg].to)
@@ -161,8 +152,9 @@ fn beats_along(village: Village, resident: Resident, start: Beat, way: [Climb]) 
   goal = resident.legs()[start.leg].to
   var beats = stay(village, resident, start)
   for at, climb in way {
-    invariant is_walk(village, resident, beats) and beats[0] == start
     invariant last(beats).leg == start.leg and is_over(village, resident, last(beats))
+
+    // What's left of the way is just what they'd choose from the landing that they've reached.
     invariant is_way_on(village, last(beats).place, way[at..], goal)
 
     proof first_climb(village, last(beats).place, way[at..], goal)

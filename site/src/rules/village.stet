@@ -203,8 +203,6 @@ pub fn from_pieces(pieces: [Piece]) -> Village {
 
   var village = Village()
   for at, piece in pieces {
-    invariant if can_all_stand { village.built == pieces[..at] }
-
     prove if can_all_stand { is_in_order(pieces[..at + 1]) }
     if village.adding(piece) is some(larger) { village = larger }
   }

@@ -9,6 +9,7 @@ proof fn one_tick(village: Village, who: Resident, beat: Beat, next: Beat) {
     hill.flight_between(from, to) is not none
   }
 
+  // The first flight of a way stands, and there's still a way on from its far end.
   if beat.place is :landing(site) {
     routes.way_goes_on(village.stairs(), site, village.doors(who.legs()[beat.leg].to))
   }

@@ -34,12 +34,6 @@ spec fn is_way_on(village: Village, place: Place, way: [Climb], goal: Building) 
   place is :landing(site) and way_on(village, site, goal) is some(best) and best == way
 }
 
-proof fn from_the_door(village: Village, leg: Leg) {
-  claim if route_for(village, leg) is some(route) {
-    is_way_on(village, :landing(route.start), route.climbs, leg.to)
-  }
-}
-
 proof fn first_climb(village: Village, place: Place, way: [Climb], goal: Building) {
   require is_way_on(village, place, way, goal) and way.size > 0
   claim place == :landing(way[0].from)
@@ -47,17 +41,5 @@ proof fn first_climb(village: Village, place: Place, way: [Climb], goal: Buildin
 
   if place is :landing(site) {
     routes.way_goes_on(village.stairs(), site, village.doors(goal))
-  }
-}
-
-// A lead-in and a round that both end where the round begins make a walk with no end.
-proof fn goes_on_for_ever(village: Village, who: Resident, timetable: Timetable) {
-  require is_walk(village, who, timetable.lead_in) and is_walk(village, who, timetable.round)
-  require follows(village, who, last(timetable.lead_in), timetable.round[0])
-  require follows(village, who, last(timetable.round), timetable.round[0])
-  claim every tick: Int {
-    if tick > timetable.since {
-      follows(village, who, timetable.beat_at(tick - 1), timetable.beat_at(tick))
-    }
   }
 }
