@@ -107,6 +107,18 @@ pub fn Game.meet_at(self, pair: Pair, tick: Int) -> Bool {
   meet_at(@timetable(pair.first), @timetable(pair.second), tick)
 }
 
+spec fn Game.has_strangers_meeting(self, tick: Size) -> Bool {
+  any pair in @pairs() { @times_met(pair) == 0 and @meet_at(pair, tick) }
+}
+
+// How many times a pair meets after the tick `start`, up to and including `end`.
+spec fn Game.meetings_between(self, pair: Pair, start: Size, end: Size) -> Int {
+  decreases end
+
+  if end <= start { return 0 }
+  @meetings_between(pair, start, end - 1) + (if @meet_at(pair, end) { 1 } else { 0 })
+}
+
 // Runs the clock a tick at a time. It never looks at a forecast, but only at where people stand.
 pub fn Game.run_until(edit self, end: Size) {
   require end >= @tick
@@ -124,6 +136,15 @@ pub fn Game.run_until(edit self, end: Size) {
     }
   }
 
+  // However long the run is, it counts each meeting once, and only strangers move the score.
+  claim every pair in old @pairs() {
+    @times_met(pair)
+      == (old self).times_met(pair) + (old self).meetings_between(pair, old @tick, end)
+  }
+
+  claim @last_introduction == old @last_introduction
+    or (old self).has_strangers_meeting(@last_introduction)
+
   while @tick < end {
     invariant old @tick <= @tick <= end
     invariant identical(@timetables, old @timetables) and identical(@village, old @village)
@@ -134,6 +155,14 @@ pub fn Game.run_until(edit self, end: Size) {
         @times_met(pair) == (old self).times_met(pair)
       }
     }
+
+    invariant every pair in old @pairs() {
+      @times_met(pair)
+        == (old self).times_met(pair) + (old self).meetings_between(pair, old @tick, @tick)
+    }
+
+    invariant @last_introduction == old @last_introduction
+      or (old self).has_strangers_meeting(@last_introduction)
 
     @advance()
   }
