@@ -42,30 +42,50 @@ It's written in Stet, whose pages are experimental. It has only been tried in Ch
 
 ## What's proved
 
-These hold for every call that returns. That the calls do return, without a panic, is only tested.
+These hold where the calls that they speak of return. That they do, without a panic, is only tested.
 
 - **Forecasts.** The predicted tick is a meeting, there's none sooner, and "Never" means never.
   When the clock runs, a pair's count of meetings first goes up on that tick, and it goes up by one
-  for each meeting. Neither the clock nor a newcomer changes anyone's timetable.
-- **Meetings.** Two people meet just when both are on the same landing and one has just arrived.
-- **Routes.** Given the stairs and the doors, the search finds a route whenever there is one. It's a
-  real walk between those doors, and no other has fewer steps.
-- **Building.** The player never owes stones, and nothing of theirs stands without its landings.
-  Building takes no time, and changes no friendship.
+  for each meeting. That covers every pair of residents, and each is listed once. Neither the clock
+  nor a newcomer changes anyone's timetable.
+- **Meetings.** Two people meet just when both are on the same landing and one has just arrived. The
+  calendar finds that landing, every meeting in the next two days, and the nearest introduction.
+- **Walking.** In every game, on every tick to come, each timetable obeys the rules in
+  rules/walking.stet for the village as it stands: the errands come in order, each stay is as long
+  as rule 1 says, and only someone whose round is impossible stays at home. So nobody is on a flight
+  or a landing that isn't there, nobody jumps, and a flight takes its steps times the walker's pace.
+- **Routes.** From one call to the next, no walk on the standing stairs, between any doors, has fewer
+  steps than the one taken. After a rebuilding, that holds from the next landing on. The route
+  depends only on which flights and doors stand, even in a tie.
+- **Building.** A piece can be added just when its place on the hill is free and its landings stand.
+  Taking one down removes it and what stood on it, and nothing else. The game takes the new village
+  just when there are the stones for it, so none are ever owed, and a refusal changes nothing.
+  Building takes no time, changes no friendship, and moves only those whom rule 5 sends home.
+- **The story.** A welcome brings one newcomer just when everyone here has met and a home is left.
+  The game is won just when all 21 pairs have met. Only a meeting of strangers moves the score.
+- **Restoring.** Any game can be restored from its own saved record. It has the same tick, village
+  and friendships, and everyone is in the same place on every tick to come.
 
 ## What's only tested
 
-- Listing the stairs and doors for the search, and turning a route into a timetable at each
-  resident's pace. The time spent climbing is compared with a search of every walk.
-- Replanning in mid-stride, listing the pairs, saving and restoring, and that the hints win the game.
-- All that the page shows and does. Page tests read back the calendar's dates and marks, the lengths
-  of rounds, the routes, the walkers' positions, the stones, the baskets and the washing.
+- The session, which joins those rules to the page: which job a click does, when the clock runs,
+  when a game is saved, its trip through JSON and the browser's storage, and following another tab.
+- That Undo never takes back a tick, a newcomer or a meeting. That's a `tested claim`, which the page
+  tests check after every event. The built page doesn't check it.
+- Which route wins a tie, and which reason is given for "Never".
+- The tables of flights, paces, errands and stones, which the proofs take as given, and that the
+  hints win the game.
+- That a save which makes no sense gives a new game. One that's been edited by hand, and still adds
+  up, is believed about who has moved in and who has met.
+- All that the page shows. Page tests read back the calendar's dates and marks, the lengths of
+  rounds, the routes, the walkers' positions, the stones, the baskets and the washing.
 
 ## The code
 
 | In site/src | What it has |
 |-|-|
 | rules/ | The hill, routes, timetables, forecasts and the game, with no vars or views |
+| rules/walking.stet, rules/promises.stet | The rules that timetables obey, and what follows from them. Their lemmas are in rules/proofs/ |
 | session.stet | The page's state, and all that changes it |
 | picture/ | The SVG village |
 | panels/ | The calendar, the tools, the clock and the story |
