@@ -329,6 +329,15 @@ pub fn Saved.restored(self) -> Game? {
     meeting_counts[pair] = @meeting_counts[at]
   }
 
+  // The counts come back under the pairs that they were saved for, and no other pair has any.
+  prove every at, pair in pairs { meeting_counts.get(pair) == @meeting_counts[at] }
+  prove every game: Game {
+    if @describes(game) {
+      standing == game.village
+        and every pair: Pair { (meeting_counts.get(pair) else 0) == game.times_met(pair) }
+    }
+  }
+
   Game {
     tick: @tick,
     village: standing,
