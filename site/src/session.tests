@@ -105,3 +105,13 @@ test "a save that makes no sense gives a new game" {
   tab.reload()
   expect text_of(tab, ".stones, [role=timer]") == "4 stones | Day 1 tick 0"
 }
+
+test "a tool that's picked up in a second tab stops the clock in the first" {
+  first = open_tab("/")
+  first.set_frame_rate(4)
+  wait(5s)
+  second = open_tab("/")
+  second.press("4")
+  wait(10s)
+  expect second.texts(role(:timer)) == ["Day 1 tick 20"] and second.count(css(".target")) == 18
+}
