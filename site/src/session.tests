@@ -115,3 +115,27 @@ test "a tool that's picked up in a second tab stops the clock in the first" {
   wait(10s)
   expect second.texts(role(:timer)) == ["Day 1 tick 20"] and second.count(css(".target")) == 18
 }
+
+table Control | shortcut: Str {
+  play        | "p"
+  flight      | "1"
+  bench       | "4"
+}
+
+data Turn { in_first_tab: Bool, control: Control, reloads_before: Bool }
+
+test "whichever tab was last played in keeps its clock and its tool, and the other waits" (
+  turns: [Turn; 4],
+) {
+  (first, second) = (open_tab("/"), open_tab("/"))
+  for turn in turns {
+    (played, other) = if turn.in_first_tab { (first, second) } else { (second, first) }
+    if turn.reloads_before { played.reload() }
+    played.set_frame_rate(4)
+    played.press(turn.control.shortcut)
+    chosen = text_of(played, ".play, [aria-pressed=true]")
+    expect text_of(other, ".play, [aria-pressed=true]") == "Play"
+    wait(5s)
+    expect text_of(played, ".play, [aria-pressed=true]") == chosen
+  }
+}
