@@ -207,7 +207,11 @@ pub fn start_again() {
   save()
 }
 
-fn save() { @slot.set(@current.saved()) }
+// Other tabs only hear of a save that differs from the last. With a new serial they hear that this
+// one has taken over, even if it has only picked up a tool.
+fn save() {
+  @slot.set(Saved { ..@current.saved(), serial: @slot.value.serial +% 1 })
+}
 
 fn saved_game() -> Game { @slot.value.restored() else Game() }
 

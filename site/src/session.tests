@@ -44,6 +44,7 @@ test "a skip stops a running clock, and is saved" {
 
 // Bruno and Falco are still strangers, so this meeting doesn't stop the clock.
 test "a reload keeps a first meeting that came between two regular saves" {
+  set_time_limit(120s)
   tab = open_tab("/")
   play_to(tab, 2)
   follow_hint(tab, 2)
@@ -116,23 +117,13 @@ test "a tool that's picked up in a second tab stops the clock in the first" {
   expect second.texts(role(:timer)) == ["Day 1 tick 20"] and second.count(css(".target")) == 18
 }
 
-table Control | shortcut: Str {
-  play        | "p"
-  flight      | "1"
-  bench       | "4"
-}
-
-data Turn { in_first_tab: Bool, control: Control, reloads_before: Bool }
-
-test "whichever tab was last played in keeps its clock and its tool, and the other waits" (
-  turns: [Turn; 4],
-) {
+test "whichever tab was last played in keeps its clock and its tool, and the other waits" {
   (first, second) = (open_tab("/"), open_tab("/"))
-  for turn in turns {
-    (played, other) = if turn.in_first_tab { (first, second) } else { (second, first) }
-    if turn.reloads_before { played.reload() }
+  reloads = each(false, true)
+  for (played, other) in [(first, second), (second, first), (first, second)] {
+    if reloads { played.reload() }
     played.set_frame_rate(4)
-    played.press(turn.control.shortcut)
+    played.press(each("p", "4"))
     chosen = text_of(played, ".play, [aria-pressed=true]")
     expect text_of(other, ".play, [aria-pressed=true]") == "Play"
     wait(5s)

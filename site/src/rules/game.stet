@@ -269,6 +269,8 @@ pub data Saved {
   // These are in the order of `Game.pairs`.
   meeting_counts: List<Size> = [],
   last_introduction: Size = 0,
+  // This tells one save from the next, and is no part of the game.
+  serial: u32 = 0,
 }
 
 pub Saved is Json
