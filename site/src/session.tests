@@ -1,4 +1,4 @@
-import test_tabs { css, open_tab, role, wait }
+import test_tabs { BrowserTab, css, open_tab, role, wait }
 import ./helpers { follow_hint, play_to, text_of }
 
 with test_tabs
@@ -129,4 +129,19 @@ test "whichever tab was last played in keeps its clock and its tool, and the oth
     wait(5s)
     expect text_of(played, ".play, [aria-pressed=true]") == chosen
   }
+}
+
+// Falco moves in by way of another tab, and this one doesn't hear of it.
+fn miss_a_save(tab: BrowserTab) {
+  other = open_tab("/", browser: "other")
+  play_to(other, 2)
+  tab.store(:local, "village", other.stored(:local, "village"), is_heard: false)
+}
+
+test "a tab that has missed a save doesn't overwrite it when a tool is picked up" {
+  tab = open_tab("/")
+  miss_a_save(tab)
+  tab.press("4")
+  tab.reload()
+  expect text_of(tab, ".story > small, [role=timer]") == "Chapter 2 of 6 | Day 1 tick 22"
 }
