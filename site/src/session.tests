@@ -1,5 +1,5 @@
 import test_tabs { BrowserTab, css, open_tab, role, wait }
-import ./helpers { follow_hint, play_to, text_of }
+import ./helpers { follow_hint, play_to, text_of, work }
 
 with test_tabs
 
@@ -144,4 +144,41 @@ test "a tab that has missed a save doesn't overwrite it when a tool is picked up
   tab.press("4")
   tab.reload()
   expect text_of(tab, ".story > small, [role=timer]") == "Chapter 2 of 6 | Day 1 tick 22"
+}
+
+test "whatever a tab does after missing a save, it follows that game and leaves it as it was" {
+  tab = open_tab("/")
+  tab.set_frame_rate(4)
+  work(tab, "Bench", "Build a bench on Bell Landing")
+  control: Str? = each(
+    none,
+    "Play",
+    "Flight",
+    "Build a bench on Halfway Landing",
+    "Undo",
+    "Skip to the next introduction",
+  )
+
+  // With no control, it's the running clock that saves.
+  if control is none { tab.click("Play") }
+  miss_a_save(tab)
+  newer = tab.stored(:local, "village")
+  if control is some(label) { tab.click(label) }
+  wait(5s)
+  expect tab.stored(:local, "village") == newer
+  expect text_of(tab, ".story > small, [role=timer]") == "Chapter 2 of 6 | Day 1 tick 22"
+  expect tab.is_disabled("Undo")
+}
+
+test "while storage is full the game goes on, and it's saved once there's room" {
+  tab = open_tab("/")
+  if each(false, true) { tab.press("p") }
+  tab.set_storage_full(true)
+  work(tab, "Landing", "Build Salt Landing")
+  work(tab, "Landing", "Build Lemon Landing")
+  expect tab.texts(css(".stonework .new")) == ["Salt", "Lemon"]
+  tab.set_storage_full(false)
+  work(tab, "Landing", "Build Gull Landing")
+  tab.reload()
+  expect tab.texts(css(".stonework .new")) == ["Gull", "Salt", "Lemon"]
 }
