@@ -207,10 +207,15 @@ pub fn start_again() {
   save()
 }
 
-// Other tabs only hear of a save that differs from the last. With a new serial they hear that this
-// one has taken over, even if it has only picked up a tool.
+// If another tab has saved a game that this one hasn't heard of, that game is followed instead.
 fn save() {
-  @slot.set(Saved { ..@current.saved(), serial: @slot.value.serial +% 1 })
+  known = @slot.value
+
+  // Other tabs only hear of a save that differs from the last. With a new serial they hear that
+  // this one has taken over, even if it has only picked up a tool.
+  next = Saved { ..@current.saved(), serial: known.serial +% 1 }
+  @slot.change(newest => if newest == known or newest.beats.is_empty() { newest = copy next })
+  if @slot.value != next { switch_to(saved_game()) }
 }
 
 fn saved_game() -> Game { @slot.value.restored() else Game() }

@@ -182,3 +182,12 @@ test "while storage is full the game goes on, and it's saved once there's room" 
   tab.reload()
   expect tab.texts(css(".stonework .new")) == ["Gull", "Salt", "Lemon"]
 }
+
+test "if the browser drops the save, the open game goes on and is saved again" {
+  tab = open_tab("/")
+  work(tab, "Landing", "Build Salt Landing")
+  tab.store(:local, "village", none, is_heard: false)
+  work(tab, "Landing", "Build Lemon Landing")
+  tab.reload()
+  expect tab.texts(css(".stonework .new")) == ["Salt", "Lemon"]
+}
