@@ -191,3 +191,12 @@ test "if the browser drops the save, the open game goes on and is saved again" {
   tab.reload()
   expect tab.texts(css(".stonework .new")) == ["Salt", "Lemon"]
 }
+
+// A browser that's killed can lose its last minute of writes to `:local`.
+test "a crash of the browser loses nothing that was built" {
+  tab = open_tab("/")
+  work(tab, "Landing", "Build Salt Landing")
+  for key in tab.stored_keys(:local) { tab.store(:local, key, none, is_heard: false) }
+  tab.reload()
+  expect tab.texts(css(".stonework .new")) == ["Salt"]
+}
