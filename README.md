@@ -21,7 +21,8 @@ It's written in Stet, whose pages are experimental. It has only been tried in Ch
 - Two meetings hang flower baskets between two homes, and five hang a washing line.
 - Stones are limited, but **Take down** returns all of them. **Undo** works until the clock moves.
 - The game is saved in the browser after each move of yours, at each meeting, and every 20 ticks. So
-  a reload can cost 19 ticks of walking, but no meeting. A second tab follows the one you play in.
+  a reload or a crash can cost 19 ticks of walking, but no meeting. A second tab follows the one you
+  play in.
 
 ## The rules
 

@@ -17,13 +17,19 @@ const first_pair = Pair { first: :baker, second: :widow }
 // The clock never runs while a tool is in hand.
 type Mode = running | paused | building(tool: Tool)
 
-// When another tab saves, this one stops its own clock and follows that game.
-live slot = storage.slot("village", Saved {}, on.outside_change: switch_to(saved_game()))
+// When another tab saves, this one stops its own clock and follows that game. Only the area
+// `:unsent` outlasts a crash of the browser.
+live slot =
+  storage.slot("village", Saved {}, area: :unsent, on.outside_change: switch_to(saved_game()))
+
+// Earlier versions of the page saved here. It's only read until `slot` has a game.
+live old_slot = storage.slot("village", Saved {})
+live latest_save: Saved? = @slot.found else @old_slot.found
 
 pub var current = saved_game()
 
 // Someone who comes back to a game finds it paused.
-var mode: Mode = if @slot.found is none { :running } else { :paused }
+var mode: Mode = if @latest_save is none { :running } else { :paused }
 pub var is_brisk = false
 
 // The game as it was before each job. This is cleared when the clock moves, so that Undo can put
@@ -218,7 +224,7 @@ fn save() {
   if @slot.value != next { switch_to(saved_game()) }
 }
 
-fn saved_game() -> Game { @slot.value.restored() else Game() }
+fn saved_game() -> Game { @latest_save?.restored() else Game() }
 
 fn switch_to(take other: Game) {
   enter(:paused)

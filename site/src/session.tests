@@ -1,4 +1,4 @@
-import test_tabs { BrowserTab, css, open_tab, role, wait }
+import test_tabs { BrowserTab, css, open_blank_tab, open_tab, role, wait }
 import ./helpers { follow_hint, play_to, text_of, work }
 
 with test_tabs
@@ -102,7 +102,7 @@ test "a running tab follows work done in another, and doesn't overwrite it" {
 
 test "a save that makes no sense gives a new game" {
   tab = open_tab("/")
-  tab.store(:local, "village", each("not JSON", `{"tick": 9}`), is_heard: false)
+  tab.store(:unsent, "village", each("not JSON", `{"tick": 9}`), is_heard: false)
   tab.reload()
   expect text_of(tab, ".stones, [role=timer]") == "4 stones | Day 1 tick 0"
 }
@@ -135,7 +135,7 @@ test "whichever tab was last played in keeps its clock and its tool, and the oth
 fn miss_a_save(tab: BrowserTab) {
   other = open_tab("/", browser: "other")
   play_to(other, 2)
-  tab.store(:local, "village", other.stored(:local, "village"), is_heard: false)
+  tab.store(:unsent, "village", other.stored(:unsent, "village"), is_heard: false)
 }
 
 test "a tab that has missed a save doesn't overwrite it when a tool is picked up" {
@@ -162,10 +162,10 @@ test "whatever a tab does after missing a save, it follows that game and leaves 
   // With no control, it's the running clock that saves.
   if control is none { tab.click("Play") }
   miss_a_save(tab)
-  newer = tab.stored(:local, "village")
+  newer = tab.stored(:unsent, "village")
   if control is some(label) { tab.click(label) }
   wait(5s)
-  expect tab.stored(:local, "village") == newer
+  expect tab.stored(:unsent, "village") == newer
   expect text_of(tab, ".story > small, [role=timer]") == "Chapter 2 of 6 | Day 1 tick 22"
   expect tab.is_disabled("Undo")
 }
@@ -186,7 +186,7 @@ test "while storage is full the game goes on, and it's saved once there's room" 
 test "if the browser drops the save, the open game goes on and is saved again" {
   tab = open_tab("/")
   work(tab, "Landing", "Build Salt Landing")
-  tab.store(:local, "village", none, is_heard: false)
+  tab.store(:unsent, "village", none, is_heard: false)
   work(tab, "Landing", "Build Lemon Landing")
   tab.reload()
   expect tab.texts(css(".stonework .new")) == ["Salt", "Lemon"]
@@ -199,4 +199,19 @@ test "a crash of the browser loses nothing that was built" {
   for key in tab.stored_keys(:local) { tab.store(:local, key, none, is_heard: false) }
   tab.reload()
   expect tab.texts(css(".stonework .new")) == ["Salt"]
+}
+
+test "a game that an earlier version saved is carried on" {
+  tab = open_blank_tab()
+  tab.store(
+    :local,
+    "village",
+    `{"tick": 22, "built": [{"bench": 33}], "meeting_counts": [1], "last_introduction": 22, "beats": [{"leg": 0, "place": {"landing": 33}, "elapsed": 0}, {"leg": 0, "place": {"landing": 33}, "elapsed": 3}]}`,
+  )
+  tab.visit("/")
+  wait(1s)
+  expect text_of(tab, "[role=timer], .times, .when") == "Day 1 tick 22 | ♥ 1 | Day 4, tick 793"
+  tab.click("Welcome Falco")
+  tab.reload()
+  expect tab.count(css(".neighbor")) == 3
 }
