@@ -43,6 +43,14 @@ test "no days are lost to reading the rules" {
   expect tab.texts(role(:timer)) == ["Day 1 tick 0"]
 }
 
+test "no days are lost to thinking better of starting again" {
+  tab = open_tab("/")
+  tab.click("Start again")
+  wait(2s)
+  tab.press("escape")
+  expect tab.texts(role(:timer)) == ["Day 1 tick 0"]
+}
+
 test "the page fits a phone, and a tap builds" {
   tab = open_blank_tab()
   tab.add_touch_screen()
