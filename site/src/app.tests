@@ -51,6 +51,24 @@ test "no days are lost to thinking better of starting again" {
   expect tab.texts(role(:timer)) == ["Day 1 tick 0"]
 }
 
+test "the clock never runs behind a dialog, whichever button opens one" {
+  set_time_limit(120s)
+  tab = open_tab("/")
+  var dialogs = 0
+  for label in tab.texts(css("button:enabled")).filter(text => not text.is_empty()) {
+    if tab.is_visible("Play") { tab.press("p") }
+    tab.click(css("button", text: label))
+    if tab.count(css("dialog")) == 0 { continue }
+    dialogs += 1
+    before = text_of(tab, "[role=timer]")
+    wait(1s)
+    expect text_of(tab, "[role=timer]") == before
+    tab.press("escape")
+  }
+
+  expect dialogs == 2
+}
+
 test "the page fits a phone, and a tap builds" {
   tab = open_blank_tab()
   tab.add_touch_screen()
