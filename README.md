@@ -17,7 +17,8 @@ It's written in Stet, whose pages are experimental. It has only been tried in Ch
   would do to the routes and the calendar. A tap builds at once, so on a phone try it and Undo.
 - The **calendar** has a two-day strip for each pair, with a diamond for each meeting. Open a row to
   see that pair's routes and near misses, or why they'll never meet.
-- **Play** runs the clock, and **Skip** runs it up to a meeting. It waits while you hold a tool.
+- **Play** runs the clock, and **Skip** runs it up to a meeting. It waits while you hold a tool,
+  and stops when a dialog opens.
 - Two meetings hang flower baskets between two homes, and five hang a washing line.
 - Stones are limited, but **Take down** returns all of them. **Undo** works until the clock moves.
 - The game is saved in the browser after each move of yours, at each meeting, and every 20 ticks. So

@@ -139,6 +139,10 @@ pub fn toggle_clock() {
   save()
 }
 
+pub fn stop_clock() {
+  if @is_running { toggle_clock() }
+}
+
 // Runs through every tick up to a meeting, and stops there.
 pub fn skip_to(meeting: Int?) {
   end = meeting else return

@@ -7,6 +7,7 @@ import ./help { Help }
 action ask_to_start_again() {
   skip if running
 
+  session.stop_clock()
   detail = "Everything that you've built comes down, and everyone is a stranger again."
   if await dialog.confirm(
     "Start again?",
@@ -22,7 +23,7 @@ pub view Footer() {
   var shows_help = false
 
   fn show_help() {
-    if session.is_running { session.toggle_clock() }
+    session.stop_clock()
     @shows_help = true
   }
 
