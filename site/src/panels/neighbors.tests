@@ -30,3 +30,9 @@ test "pointing at a resident hides everyone else's trail" {
   tab.hover("Brisk")
   expect tab.count(css(".trail.unlit")) == 0
 }
+
+test "tabbing to a resident hides everyone else's trail" {
+  tab = open_tab("/")
+  tab.press_in("Ask the old mason for a hint", "tab")
+  expect tab.count(css(".trail.unlit")) == 1 and tab.count(css(".trail.unlit.who-baker")) == 1
+}
