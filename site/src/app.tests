@@ -1,5 +1,6 @@
-import test_tabs { css, open_blank_tab, open_tab, role, wait }
+import test_tabs { BrowserTab, css, open_blank_tab, open_tab, role, wait }
 import ./helpers { follow_hint, play_to, text_of }
+import ./rules/residents { Resident }
 
 with test_tabs
 
@@ -100,4 +101,33 @@ test "with the picture zoomed in, a click builds and a drag doesn't" {
   wait(1s)
   tab.click("Build a bench on Fig Tree Landing")
   expect text_of(tab, ".stones, .when") == "2 stones | Day 1, tick 22"
+}
+
+// All that the page says, and whose trails are lit.
+fn showing(tab: BrowserTab) -> (Text, List<Int>) {
+  lit = Resident.all.map(who => tab.count(css(".trail.who-{who.name}:not(.unlit)")))
+  (text_of(tab, "main"), lit)
+}
+
+test "whatever pointing at a resident or a job shows, the focus shows too" {
+  set_time_limit(120s)
+  tab = open_tab("/")
+  play_to(tab, 2)
+  follow_hint(tab, 2)
+  tab.click("Take down")
+  tab.hover("Brisk")
+  at_rest = showing(tab)
+  for kind in [".target", ".neighbor"] {
+    for place in 1..=tab.count(css(kind)) {
+      target = css(":nth-child({place} of {kind})")
+      tab.hover(target)
+      pointed_at = showing(tab)
+      tab.hover("Brisk")
+      expect pointed_at != at_rest and showing(tab) == at_rest
+      tab.focus(target)
+      expect showing(tab) == pointed_at
+      tab.focus("Brisk")
+      expect showing(tab) == at_rest
+    }
+  }
 }
