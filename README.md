@@ -17,6 +17,7 @@ It's written in Stet, whose pages are experimental. It has only been tried in Ch
   would do to the routes and the calendar. A tap builds at once, so on a phone try it and Undo.
 - The **calendar** has a two-day strip for each pair, with a diamond for each meeting. Open a row to
   see that pair's routes and near misses, or why they'll never meet.
+- Point at someone under **Daily rounds**, or tab to them, to see their route by itself.
 - **Play** runs the clock, and **Skip** runs it up to a meeting. It waits while you hold a tool,
   and stops when a dialog opens.
 - Two meetings hang flower baskets between two homes, and five hang a washing line.

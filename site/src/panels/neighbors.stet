@@ -25,8 +25,11 @@ view Neighbor(who: Resident) {
 
   <li
     class="neighbor who-{who.name}"
+    tabindex="0"
     on.pointerenter={session.point_out(who)}
     on.pointerleave={session.point_out(none)}
+    on.focus={session.point_out(who)}
+    on.blur={session.point_out(none)}
   >
     <Portrait who={who}/>
     <div>
