@@ -119,8 +119,7 @@ fn run_until(end: Size) {
   strangers = @current.strangers()
   @current.run_until(end)
   @history.clear()
-  introduced =
-    strangers.filter(pair => @current.meet_at(pair, end) and @current.times_met(pair) == 1)
+  introduced = strangers.filter(pair => @current.times_met(pair) > 0)
   if not introduced.is_empty() or end > @current.last_introduction + news_ticks {
     @news = introduced
   }
