@@ -107,6 +107,22 @@ test "a save that makes no sense gives a new game" {
   expect text_of(tab, ".stones, [role=timer]") == "4 stones | Day 1 tick 0"
 }
 
+test "a save with a figure that no play could reach gives a new game" {
+  (figure, edited) = each(
+    (`"tick":0`, `"tick":72057594037927936`),
+    (`"meeting_counts":[0]`, `"meeting_counts":[72057594037927936]`),
+    (`"last_introduction":0`, `"last_introduction":1`),
+  )
+
+  tab = open_tab("/")
+  follow_hint(tab, 1)
+  saved = tab.stored(:unsent, "village") else panic("nothing was saved")
+  tab.store(:unsent, "village", saved.replace(figure, edited), is_heard: false)
+  tab.reload()
+  tab.press("n")
+  expect text_of(tab, ".stones, [role=timer]") == "4 stones | Day 1 tick 0"
+}
+
 test "a tool that's picked up in a second tab stops the clock in the first" {
   first = open_tab("/")
   first.set_frame_rate(4)
