@@ -36,6 +36,9 @@ pub type Game {
   claim every pair, times in @meeting_counts {
     times >= 0 and Int(pair.first) < Int(pair.second) < @timetables.size
   }
+  // Nothing has happened that the clock hasn't had time for.
+  claim @last_introduction <= @tick
+  claim every _, times in @meeting_counts { times <= @tick }
   // The player never owes stones.
   claim @village.cost() <= allowance(@timetables.size)
   // Everyone walks by the rules, in the village as it stands now.
