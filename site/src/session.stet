@@ -14,6 +14,9 @@ const news_ticks = 40
 const ticks_between_saves = 20
 const first_pair = Pair { first: :baker, second: :widow }
 
+// Brisk would take over a million years to get here, and the clock has room to go 63 times further.
+const latest_credible_tick = 1 << 50
+
 // The clock never runs while a tool is in hand.
 type Mode = running | paused | building(tool: Tool)
 
@@ -227,7 +230,10 @@ fn save() {
   if @slot.value != next { switch_to(saved_game()) }
 }
 
-fn saved_game() -> Game { @latest_save?.restored() else Game() }
+fn saved_game() -> Game {
+  restored = @latest_save?.restored() else return Game()
+  if restored.tick <= latest_credible_tick { restored } else { Game() }
+}
 
 fn switch_to(take other: Game) {
   enter(:paused)

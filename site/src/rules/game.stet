@@ -324,12 +324,13 @@ pub fn Saved.restored(self) -> Game? {
   standing = village.from_pieces(@built)
   pairs = residents.pairs_among(population)
   if standing.cost() > allowance(population) or pairs.size != @meeting_counts.size { return none }
+  if @last_introduction > @tick or @meeting_counts.any(times => times > @tick) { return none }
 
   timetables =
     List.filled_by(population, at => rounds.plan(standing, Resident.all[at], @tick, @beats[at]))
   var meeting_counts = Map<Pair, Int>()
   for at, pair in pairs {
-    invariant every counted, times in meeting_counts { times >= 0 and pairs.has(counted) }
+    invariant every counted, times in meeting_counts { 0 <= times <= @tick and pairs.has(counted) }
 
     meeting_counts[pair] = @meeting_counts[at]
   }
