@@ -110,8 +110,11 @@ pub fn Game.meet_at(self, pair: Pair, tick: Int) -> Bool {
   meet_at(@timetable(pair.first), @timetable(pair.second), tick)
 }
 
-spec fn Game.has_strangers_meeting(self, tick: Size) -> Bool {
-  any pair in @pairs() { @times_met(pair) == 0 and @meet_at(pair, tick) }
+// Whether some pair will meet for the very first time on a tick to come.
+spec fn Game.has_introduction(self, tick: Size) -> Bool {
+  tick > @tick and any pair in @pairs() {
+    @times_met(pair) + @meetings_between(pair, @tick, tick - 1) == 0 and @meet_at(pair, tick)
+  }
 }
 
 // How many times a pair meets after the tick `start`, up to and including `end`.
@@ -139,14 +142,18 @@ pub fn Game.run_until(edit self, end: Size) {
     }
   }
 
-  // However long the run is, it counts each meeting once, and only strangers move the score.
+  // However long the run is, it counts each meeting once.
   claim every pair in old @pairs() {
     @times_met(pair)
       == (old self).times_met(pair) + (old self).meetings_between(pair, old @tick, end)
   }
 
+  // The score moves to the run's last first meeting, and otherwise stays.
   claim @last_introduction == old @last_introduction
-    or (old self).has_strangers_meeting(@last_introduction)
+    or (old self).has_introduction(@last_introduction)
+  claim every tick: Size {
+    if tick <= end and (old self).has_introduction(tick) { tick <= @last_introduction }
+  }
 
   while @tick < end {
     invariant old @tick <= @tick <= end
@@ -165,7 +172,10 @@ pub fn Game.run_until(edit self, end: Size) {
     }
 
     invariant @last_introduction == old @last_introduction
-      or (old self).has_strangers_meeting(@last_introduction)
+      or (old self).has_introduction(@last_introduction)
+    invariant every tick: Size {
+      if tick <= @tick and (old self).has_introduction(tick) { tick <= @last_introduction }
+    }
 
     @advance()
   }
