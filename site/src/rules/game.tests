@@ -127,3 +127,14 @@ test "a save that spends too many stones, or has lost its friendships, isn't res
   expect Saved { ..saved, built: [:bench(22), :bench(33), :bench(44)] }.restored() is none
   expect Saved { ..saved, meeting_counts: [] }.restored() is none
 }
+
+test "whatever piece and places a save names, its game runs to the forecast meeting" (
+  piece: Piece,
+  beats: [Beat; 2],
+) {
+  saved = Saved { ..Game().saved(), built: [piece], beats }
+  var game = saved.restored() else panic("one piece is never too dear")
+  forecast = game.forecast(baker_and_widow)
+  game.run_until(forecast else 500)
+  expect game.times_met(baker_and_widow) == (if forecast is none { 0 } else { 1 })
+}

@@ -57,6 +57,12 @@ test "someone whose flight is taken down starts again from home" {
   expect timetable.beat_at(51).place == :landing(24)
 }
 
+test "someone who could finish their errand, but not their round, goes home at once" {
+  beat = Beat { leg: 0, place: :flight(22, 31), elapsed: 4 }
+  timetable = plan(from_pieces([:flight(22, 31)]), :fisherman, 50, beat)
+  expect timetable.beat_at(50).place == :indoors(:net_loft)
+}
+
 test "someone whose bench is taken away walks on at once" {
   timetable = plan(Village(), :baker, 50, Beat { leg: 0, place: :landing(33), elapsed: 8 })
   expect timetable.beat_at(50).place == :landing(33)
