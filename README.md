@@ -11,6 +11,18 @@ It's written in Stet, whose pages are experimental. It has only been tried in Ch
     stet prove --thorough
     stet test --thorough --scripts
 
+## Questions for the owner
+
+- **Should sending someone home cost time?** Cutting a round puts its walker at home at once, and
+  the stones come back. So taking a flight down and building it again restarts a round for free,
+  which can be used to time a meeting. They could walk home instead, wherever there's a way.
+- **May a reload cost 19 ticks of walking?** The same ticks are then walked again, and nothing else
+  is lost. Saving on every tick would end that, at up to 25 writes to disk a second.
+- **Should an edited save be believed?** It can claim friendships, or a win. Checking that would mean
+  saving every move and replaying them, which matters only if scores are ever compared.
+- **Should the old stairs win a tie?** They don't always (rule 3).
+- **Should a first tap preview a job?** It builds, so a phone has only Undo for trying things.
+
 ## Playing
 
 - Pick a tool, and click a **+** on the hill. Pointing at one, or tabbing to it, first shows what it
@@ -21,10 +33,11 @@ It's written in Stet, whose pages are experimental. It has only been tried in Ch
 - **Play** runs the clock, and **Skip** runs it up to a meeting. It waits while you hold a tool,
   and stops when a dialog opens.
 - Two meetings hang flower baskets between two homes, and five hang a washing line.
-- Stones are limited, but **Take down** returns all of them. **Undo** works until the clock moves.
+- Stones are limited, but **Take down** returns all of them. **Undo** takes back up to 50 jobs,
+  until the clock moves, a newcomer arrives, the page is reloaded or another tab is played in.
 - The game is saved in the browser after each move of yours, at each meeting, and every 20 ticks. So
   a reload or a crash can cost 19 ticks of walking, but no meeting. A second tab follows the one you
-  play in.
+  play in. If it has missed a save, it catches up at your next move there, and drops that move.
 
 ## The rules
 
@@ -40,7 +53,8 @@ It's written in Stet, whose pages are experimental. It has only been tried in Ch
 4. Passing on a flight never counts as meeting, and nor does being indoors together. One stay
    together on a landing is one meeting.
 5. After rebuilding, people finish the flight that they're on and take the fewest steps from there.
-   Anyone who has no way on starts again from home, and stays in until the whole round is possible.
+   Anyone who has no way on, or whose round is cut anywhere, starts again from home at once, and
+   stays in until the whole round is possible.
 6. The old stairs can't be taken down. A landing of yours takes down whatever stands on it.
 
 ## What's proved
@@ -65,9 +79,12 @@ These hold where the calls that they speak of return. That they do, without a pa
   just when there are the stones for it, so none are ever owed, and a refusal changes nothing.
   Building takes no time, changes no friendship, and moves only those whom rule 5 sends home.
 - **The story.** A welcome brings one newcomer just when everyone here has met and a home is left.
-  The game is won just when all 21 pairs have met. Only a meeting of strangers moves the score.
+  The game is won just when all 21 pairs have met. The score moves to each first meeting, and at no
+  other time.
 - **Restoring.** Any game can be restored from its own saved record. It has the same tick, village
-  and friendships, and everyone is in the same place on every tick to come.
+  and friendships, and everyone is in the same place on every tick to come. No save, however it's
+  been edited, gives a game with a last introduction in the future, or more meetings of a pair than
+  ticks.
 
 ## What's only tested
 
@@ -78,8 +95,9 @@ These hold where the calls that they speak of return. That they do, without a pa
 - Which route wins a tie, and which reason is given for "Never".
 - The tables of flights, paces, errands and stones, which the proofs take as given, and that the
   hints win the game.
-- That a save which makes no sense gives a new game. One that's been edited by hand, and still adds
-  up, is believed about who has moved in and who has met.
+- That a save whose figures don't add up, or whose tick is past 2⁵⁰, gives a new game. In any other,
+  a piece that can't stand is left out, a walker with no way on goes home, and the rest is believed.
+- That a crash of the browser keeps the save. The page test only imitates one.
 - All that the page shows. Page tests read back the calendar's dates and marks, the lengths of
   rounds, the routes, the walkers' positions, the stones, the baskets and the washing.
 

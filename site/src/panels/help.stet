@@ -31,8 +31,8 @@ pub view Help(on.close) {
       </li>
       <li>
         <strong>"You can always change your mind. "</strong>
-        "Taking a thing down returns its stones. Anyone who is left with no way on starts again "
-        "from home."
+        "Taking a thing down returns its stones. Anyone who is left with no way on, or with a "
+        "gap in their round, starts again from home."
       </li>
     </ul>
     <details>
