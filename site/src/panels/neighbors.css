@@ -1,6 +1,6 @@
 h2 { margin: 0 0 0.25rem; font: 700 1.2rem var(--font-heading) }
 ul { margin: 0; padding: 0; list-style: none }
-.neighbor { --portrait: 2.1rem; display: flex; align-items: center; gap: 0.5rem; margin: 0; padding: 0.3rem 0; border-top: 1px solid var(--rule); line-height: 1.25 }
+.neighbor { --portrait: 2.1rem; display: flex; align-items: center; gap: 0.5rem; margin: 0; padding: 0.3rem 0; border-top: 1px solid var(--rule); line-height: 1.25; outline-offset: -2px }
 .neighbor div { flex: 1 }
 p { display: flex; align-items: baseline; gap: 0.4rem; margin: 0; white-space: nowrap }
 small { display: block; font-size: 0.75rem; color: var(--muted-foreground) }
