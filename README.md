@@ -11,24 +11,22 @@ It's written in Stet, whose pages are experimental. It has only been tried in Ch
     stet prove --thorough
     stet test --thorough --scripts
 
-## Questions for the owner
-
-- **Should sending someone home cost time?** Cutting a round puts its walker at home at once, and
-  the stones come back. So taking a flight down and building it again restarts a round for free,
-  which can be used to time a meeting. They could walk home instead, wherever there's a way.
-- **May a reload cost 19 ticks of walking?** The same ticks are then walked again, and nothing else
-  is lost. Saving on every tick would end that, at up to 25 writes to disk a second.
-- **Should an edited save be believed?** It can claim friendships, or a win. Checking that would mean
-  saving every move and replaying them, which matters only if scores are ever compared.
-- **Should the old stairs win a tie?** They don't always (rule 3).
-- **Should a first tap preview a job?** It builds, so a phone has only Undo for trying things.
-
 ## Playing
 
 - Pick a tool, and click a **+** on the hill. Pointing at one, or tabbing to it, first shows what it
   would do to the routes and the calendar. A tap builds at once, so on a phone try it and Undo.
 - The **calendar** has a two-day strip for each pair, with a diamond for each meeting. Open a row to
   see that pair's routes and near misses, or why they'll never meet.
+- An open row offers **Ask the mason about these two**, which stops the clock and puts down any tool.
+  His plan is listed in the row, chalked on the hill, and previewed by the calendar and the routes.
+  **Build it** does all of it, and one Undo takes it back. **No thanks** drops it. So does running the
+  clock, skipping, picking up a tool, Undo, closing the row or opening another, a newcomer, starting
+  again, reloading or playing in another tab.
+- The ending says how many plans he showed before the win, built or not. The count is saved, and Undo
+  doesn't lower it. New games and older saves begin at none.
+- Each written hint assumes the earlier ones, and from chapter 2 it says so.
+- Greetings show one at a time, earliest first, with buttons for the next and to close them. Asking
+  the mason closes them too.
 - Point at someone under **Daily rounds**, or tab to them, to see their route by itself.
 - **Play** runs the clock, and **Skip** runs it up to a meeting. It waits while you hold a tool,
   and stops when a dialog opens.
@@ -54,8 +52,30 @@ It's written in Stet, whose pages are experimental. It has only been tried in Ch
    together on a landing is one meeting.
 5. After rebuilding, people finish the flight that they're on and take the fewest steps from there.
    Anyone who has no way on, or whose round is cut anywhere, starts again from home at once, and
-   stays in until the whole round is possible.
+   stays in until the whole round is possible. Being sent home costs no time.
 6. The old stairs can't be taken down. A landing of yours takes down whatever stands on it.
+
+## The mason's rules
+
+A plan is a list of ordinary jobs, done as one rebuilding. Only the finished village decides the
+stones and who is sent home. A plan is *sound* if there are the stones for it, everyone who has a
+round keeps one, and every pair of strangers who have a date keep one, though it may move.
+
+1. Of all sound plans of one or two jobs, he gives the one that brings the pair together soonest,
+   provided that beats their present date. Any date beats Never. Ties go to fewer jobs, then to more
+   stones left, then by a fixed order.
+2. If there's none and they have a date, he says to wait for it.
+3. If there's none and they're strangers at Never, he gives a longer sound plan that gets them a date.
+   It needn't be the soonest, and may take your work down. It has no idle job: leave out any one, and
+   the rest can't be built, isn't sound or gives them no date. He has one in every game that play can
+   reach.
+4. If there's none and they're friends at Never, he says that he has no small plan for them.
+
+These must always hold:
+
+- Build his plan and rebuild nothing more, and the pair next meets on the tick and landing he named.
+- Every plan that can be built is sound for the game as it is then.
+- Asking changes nothing in the village, the time or anyone's friendships.
 
 ## What's proved
 
