@@ -1,0 +1,76 @@
+// A plan is a list of ordinary jobs, done as one rebuilding.
+import ./game { Game, allowance }
+import ./residents { Pair, Resident }
+import ./rounds
+import ./village { Piece, Village }
+import ./walking { has_round, resumed }
+
+pub type Job = build(piece: Piece) | take_down(piece: Piece)
+
+// Returns the village after this job, or none if no tool could do it.
+pub fn Job.applied(self, village: Village) -> Village? {
+  match self {
+    :build(piece) => village.adding(piece)
+    :take_down(piece) => if village.built.has(piece) { village.removing(piece) } else { none }
+  }
+}
+
+// Returns the village after each job in turn, or none if one can't be done. Stones aren't counted.
+pub fn finished(village: Village, jobs: [Job]) -> Village? {
+  var standing = copy village
+  for job in jobs { standing = try job.applied(standing) }
+  standing
+}
+
+// There are the stones for it, nobody loses their round, and no strangers lose their date.
+pub spec fn is_sound(before: Game, after: Game) -> Bool {
+  after.timetables.size == before.timetables.size
+    and after.village.cost() <= allowance(before.timetables.size)
+    and (every who in before.residents() {
+      if has_round(before.village, who) { has_round(after.village, who) }
+    })
+    and every pair: Pair {
+      if before.has_pair(pair) and before.times_met(pair) == 0 {
+        before.forecast(pair) is none or after.forecast(pair) is not none
+      }
+    }
+}
+
+// Returns the game after a plan, or none if that can't be built or isn't sound.
+pub fn carried_out(game: Game, jobs: [Job]) -> Game? {
+  claim if result is some(after) { is_sound(game, after) }
+
+  // It takes no time, and neither makes nor breaks a friendship.
+  claim if result is some(after) {
+    after.tick == game.tick
+      and after.last_introduction == game.last_introduction
+      and every pair: Pair { after.times_met(pair) == game.times_met(pair) }
+  }
+
+  // Only the finished village decides who is sent home.
+  claim if result is some(after) {
+    finished(game.village, jobs) == after.village and every who in game.residents() {
+      after.beat(who) == resumed(after.village, who, game.beat(who))
+    }
+  }
+
+  rebuilt = try finished(game.village, jobs)
+  if game.residents().any(who => loses_round(game.village, rebuilt, who)) { return none }
+  var after = copy game
+  if not after.rebuild(rebuilt) { return none }
+  if game.strangers().any(pair => loses_date(game, after, pair)) { return none }
+  after
+}
+
+fn loses_round(before: Village, after: Village, who: Resident) -> Bool {
+  rounds.blocked_leg(after, who) is not none and rounds.blocked_leg(before, who) is none
+}
+
+fn loses_date(before: Game, after: Game, pair: Pair) -> Bool {
+  after.forecast(pair) is none and before.forecast(pair) is not none
+}
+
+// A rebuilding moves nobody except to send them home.
+pub fn sent_home(before: Game, after: Game) -> List<Resident> {
+  before.residents().filter(who => after.beat(who) != before.beat(who))
+}
