@@ -1,0 +1,90 @@
+// The old mason's advice on how to bring a pair together, in the village as it stands.
+import ./calendar
+import ./game { Game, allowance }
+import ./hill { Site }
+import ./meetings { next_meeting }
+import ./plans { Job, carried_out, finished }
+import ./residents { Pair }
+import ./rounds
+import ./village { Village, all_pieces }
+
+// `tick` and `site` say when and where the pair would next meet.
+pub data Plan { jobs: List<Job>, tick: Int, site: Site }
+
+pub type Advice = plan(Plan) | wait | no_small_plan
+
+// Whether a plan can be built, is sound, and names the pair's next meeting after that.
+pub spec fn Plan.holds_for(self, game: Game, pair: Pair) -> Bool {
+  carried_out(game, @jobs) is some(after)
+    and after.forecast(pair) == @tick
+    and after.timetable(pair.first).beat_at(@tick).place == :landing(@site)
+    and after.timetable(pair.second).beat_at(@tick).place == :landing(@site)
+}
+
+pub fn advise(game: Game, pair: Pair) -> Advice {
+  claim if result is :plan(plan) { plan.holds_for(game, pair) }
+
+  // Nobody is put to work for a meeting that's no sooner than the one they had.
+  claim if result is :plan(plan) and game.forecast(pair) is some(date) { plan.tick < date }
+
+  // Nobody is told to wait for a meeting that will never come.
+  claim if result is not :plan(_) { (result is :wait) == (game.forecast(pair) is not none) }
+
+  if best_small_plan(game, pair) is some(plan) { return :plan(plan) }
+  if game.forecast(pair) is none { :no_small_plan } else { :wait }
+}
+
+// The searches only propose jobs. This decides whether they're sound and give the pair a date.
+pub fn checked(game: Game, pair: Pair, jobs: [Job]) -> Plan? {
+  claim if result is some(plan) { plan.jobs == jobs and plan.holds_for(game, pair) }
+  claim if carried_out(game, jobs) is some(after) and after.forecast(pair) is not none {
+    result is not none
+  }
+
+  :meeting(tick, site) = calendar.outlook(try carried_out(game, jobs), pair) else return none
+  Plan { jobs, tick, site }
+}
+
+data Prospect { jobs: List<Job>, tick: Int, cost: Int }
+
+// Soundness takes everyone's timetable, and a date takes only two. So every plan is dated first,
+// and then they're checked from the best down.
+fn best_small_plan(game: Game, pair: Pair) -> Plan? {
+  present = game.forecast(pair)
+  prospects = small_plans(game.village).filter_map(jobs => prospect(game, pair, jobs))
+  for it in prospects.sorted_by(it => (it.tick, it.jobs.size, it.cost)) {
+    if present is some(date) and date <= it.tick { break }
+    if checked(game, pair, it.jobs) is some(plan) { return plan }
+  }
+
+  none
+}
+
+fn prospect(game: Game, pair: Pair, jobs: [Job]) -> Prospect? {
+  rebuilt = try finished(game.village, jobs)
+  if rebuilt.cost() > allowance(game.timetables.size) { return none }
+  one = rounds.plan(rebuilt, pair.first, game.tick, game.beat(pair.first))
+  other = rounds.plan(rebuilt, pair.second, game.tick, game.beat(pair.second))
+  Prospect { jobs, tick: try next_meeting(one, other, game.tick), cost: rebuilt.cost() }
+}
+
+// The plans of one or two jobs, in the fixed order that settles ties.
+fn small_plans(village: Village) -> List<List<Job>> {
+  firsts = jobs_in(village)
+  var found = List<List<Job>>()
+  for at, first in firsts {
+    found.push([first])
+    begun = first.applied(village) else panic("only jobs that can be done are listed")
+    for second in jobs_in(begun) {
+      // A plan that begins with `second` has already led to the same village.
+      if not firsts[..at].has(second) { found.push([first, second]) }
+    }
+  }
+
+  found
+}
+
+fn jobs_in(village: Village) -> List<Job> {
+  all_pieces.filter(piece => village.built.has(piece)).map(piece => Job.take_down(piece))
+    + all_pieces.filter(piece => village.has_room_for(piece)).map(piece => Job.build(piece))
+}

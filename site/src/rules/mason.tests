@@ -1,0 +1,127 @@
+import ./hinted { after_jobs_of, opening_of, work }
+import ./residents { Resident }
+import ./tools { Tool }
+
+fn pair_of(first: Resident, second: Resident) -> Pair { Pair { first, second } }
+fn plan_of(jobs: [Job], tick: Int, site: Site) -> Advice { :plan(Plan { jobs, tick, site }) }
+
+test "at first he gives a bench, and once that's built he says to wait" {
+  pair = pair_of(:baker, :widow)
+  expect advise(Game(), pair) == plan_of([:build(:bench(33))], 22, 33)
+  expect advise(after_jobs_of(1), pair) == :wait
+}
+
+test "he passes over a sooner plan that would cost other strangers their date" {
+  var game = after_jobs_of(3)
+  (pair, others) = (pair_of(:fisherman, :painter), pair_of(:widow, :painter))
+  expect game.tick == 2072 and game.stones_left() == 0
+  expect game.forecast(others) == 2107 and advise(game, others) == :wait
+  expect game.forecast(pair) == 5462
+  expect advise(game, pair) == plan_of([:take_down(:bench(44)), :build(:flight(55, 64))], 2457, 44)
+  work(edit game, [:take_down(:bench(44)), :build(:flight(15, 26))])
+  expect game.forecast(pair) == 2456 and game.forecast(others) is none
+}
+
+test "he passes over a sooner plan that would cost others their rounds" {
+  var game = after_jobs_of(6)
+  pair = pair_of(:baker, :captain)
+  expect game.forecast(pair) == 7918
+  expect advise(game, pair) == plan_of([:take_down(:bench(44)), :build(:bench(22))], 7769, 33)
+  work(edit game, [:take_down(:landing(15)), :build(:door(:bakery, 33))])
+  expect game.forecast(pair) == 7740
+}
+
+test "each pair gets the plan that suits them" {
+  game = opening_of(5)
+  expect game.tick == 6483 and game.stones_left() == 4
+  expect advise(game, pair_of(:baker, :postwoman))
+    == plan_of([:build(:door(:post_office, 15))], 6531, 44)
+  expect advise(game, pair_of(:painter, :postwoman))
+    == plan_of([:build(:flight(4, 15)), :build(:flight(15, 26))], 6519, 26)
+}
+
+test "he brings a distant date forward" {
+  (game, pair) = (opening_of(6), pair_of(:postwoman, :captain))
+  expect game.tick == 7669 and game.forecast(pair) == 12_646
+  expect advise(game, pair) == plan_of([:build(:flight(15, 26))], 8017, 62)
+}
+
+test "friends at Never get a small plan or none" {
+  var game = opening_of(3)
+  work(edit game, [:take_down(:flight(6, 15))])
+  expect advise(game, pair_of(:baker, :fisherman)) is :plan(_)
+  work(edit game, [:take_down(:landing(15))])
+  expect advise(game, pair_of(:baker, :fisherman)) == :no_small_plan
+}
+
+type Chapter = Int where 1 <= it <= 6
+data Move { tool: Tool, target: u8, ticks_after: u8 }
+
+// A player follows the hints for a while, and then strays from them.
+fn strayed(chapter: Chapter, is_hint_done: Bool, moves: [Move]) -> Game {
+  var game = if is_hint_done { after_jobs_of(chapter) } else { opening_of(chapter) }
+  for move in moves {
+    targets = move.tool.targets(game.village)
+    if targets.is_empty() { continue }
+    _ = game.rebuild(move.tool.applied(game.village, targets[Int(move.target) % targets.size]))
+    game.run_until(game.tick + move.ticks_after)
+  }
+
+  game
+}
+
+// The slow model uses the player's tools, and none of the mason's code.
+fn villages_after_a_job(village: Village) -> List<Village> {
+  toolbox: List<Tool> = [
+    :build(:flight), :build(:landing), :build(:door), :build(:bench), :take_down,
+  ]
+  toolbox.flat_map(tool => tool.targets(village).map(piece => tool.applied(village, piece)))
+}
+
+fn date_if_sound(game: Game, pair: Pair, rebuilt: Village) -> Int? {
+  var after = copy game
+  if not after.rebuild(rebuilt) { return none }
+  for who in game.residents() {
+    if game.timetable(who).round.size > 1 and after.timetable(who).round.size == 1 { return none }
+  }
+
+  for others in game.pairs() {
+    if game.times_met(others) > 0 or game.forecast(others) is none { continue }
+    if after.forecast(others) is none { return none }
+  }
+
+  after.forecast(pair)
+}
+
+// The date, the number of jobs and the stones in use, after the best plan of one or two jobs.
+fn best_by_trying_all(game: Game, pair: Pair) -> (Int, Int, Int)? {
+  var ranks = List<(Int, Int, Int)>()
+  for once in villages_after_a_job(game.village) {
+    if date_if_sound(game, pair, once) is some(date) { ranks.push((date, 1, once.cost())) }
+    for twice in villages_after_a_job(once) {
+      if date_if_sound(game, pair, twice) is some(date) { ranks.push((date, 2, twice.cost())) }
+    }
+  }
+
+  present = game.forecast(pair) else Int.max_value()
+  ranks.filter(rank => rank.0 < present).min()
+}
+
+test "his small plan is as good as the best that trying every job or two can find" (
+  chapter: Chapter,
+  is_hint_done: Bool,
+  moves: [Move; 3],
+  row: u8,
+) {
+  set_time_limit(5m)
+  game = strayed(chapter, is_hint_done, moves)
+  pair = game.pairs()[Int(row) % game.pairs().size]
+  best = best_by_trying_all(game, pair)
+  if advise(game, pair) is :plan(plan) and plan.jobs.size <= 2 {
+    rebuilt = finished(game.village, plan.jobs) else panic("the plan can't be built")
+    expect best == (plan.tick, Int(plan.jobs.size), rebuilt.cost())
+    expect date_if_sound(game, pair, rebuilt) == plan.tick
+  } else {
+    expect best is none
+  }
+}
