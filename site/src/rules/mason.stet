@@ -1,4 +1,5 @@
 // The old mason's advice on how to bring a pair together, in the village as it stands.
+import ./blueprint
 import ./calendar
 import ./game { Game, allowance }
 import ./hill { Site }
@@ -30,8 +31,12 @@ pub fn advise(game: Game, pair: Pair) -> Advice {
   // Nobody is told to wait for a meeting that will never come.
   claim if result is not :plan(_) { (result is :wait) == (game.forecast(pair) is not none) }
 
+  // Strangers are never left at Never.
+  claim if result is :no_small_plan { game.times_met(pair) > 0 }
+
   if best_small_plan(game, pair) is some(plan) { return :plan(plan) }
-  if game.forecast(pair) is none { :no_small_plan } else { :wait }
+  if game.forecast(pair) is not none { return :wait }
+  if game.times_met(pair) > 0 { :no_small_plan } else { :plan(long_plan(game, pair)) }
 }
 
 // The searches only propose jobs. This decides whether they're sound and give the pair a date.
@@ -88,3 +93,25 @@ fn jobs_in(village: Village) -> List<Job> {
   all_pieces.filter(piece => village.built.has(piece)).map(piece => Job.take_down(piece))
     + all_pieces.filter(piece => village.has_room_for(piece)).map(piece => Job.build(piece))
 }
+
+// Starts with the whole blueprint, and leaves out one job after another until each is needed.
+fn long_plan(game: Game, pair: Pair) -> Plan {
+  claim result.holds_for(game, pair)
+  claim every at in 0..result.jobs.size { checked(game, pair, without(result.jobs, at)) is none }
+
+  var plan = checked(game, pair, blueprint.jobs_from(game.village, game.timetables.size))
+    else panic("the blueprint is sound, and every pair meets in it")
+  while shortened(game, pair, plan.jobs) is some(shorter) { plan = shorter }
+  plan
+}
+
+// New pieces are left out first, since the stones that they save may spare the player's work.
+fn shortened(game: Game, pair: Pair, jobs: [Job]) -> Plan? {
+  for at in reverse 0..jobs.size {
+    if checked(game, pair, without(jobs, at)) is some(plan) { return plan }
+  }
+
+  none
+}
+
+fn without(jobs: [Job], at: Size) -> List<Job> { jobs[..at] + jobs[at + 1..] }

@@ -1,6 +1,7 @@
 import ./hinted { after_jobs_of, opening_of, work }
 import ./residents { Resident }
 import ./tools { Tool }
+import ./village { Piece }
 
 fn pair_of(first: Resident, second: Resident) -> Pair { Pair { first, second } }
 fn plan_of(jobs: [Job], tick: Int, site: Site) -> Advice { :plan(Plan { jobs, tick, site }) }
@@ -124,4 +125,65 @@ test "his small plan is as good as the best that trying every job or two can fin
   } else {
     expect best is none
   }
+}
+
+// Falco's stairs take seven stones, and two benches have left only six.
+fn overspent() -> Game {
+  var game = Game()
+  work(edit game, [:build(:bench(33)), :build(:bench(44))])
+  game.run_until(22)
+  game.welcome()
+  game
+}
+
+test "with too few stones for any small plan, he takes the player's work down" {
+  expect overspent().stones_left() == 6
+  :plan(plan) = advise(overspent(), pair_of(:baker, :fisherman)) else panic("he has no plan")
+  expect plan.jobs.size > 2 and plan.jobs.any(job => job is :take_down(:bench(_)))
+}
+
+fn date_after(game: Game, pair: Pair, jobs: [Job]) -> Int? {
+  date_if_sound(game, pair, try finished(game.village, jobs))
+}
+
+// Builds his plan for strangers at Never, and holds him to all that he says of it.
+fn follow_advice(edit game: Game, pair: Pair) {
+  :plan(plan) = advise(game, pair) else panic("he has no plan")
+  expect date_after(game, pair, plan.jobs) == plan.tick
+  for at in 0..plan.jobs.size {
+    var rest = copy plan.jobs
+    rest.remove(at)
+    expect plan.jobs.size <= 2 or date_after(game, pair, rest) is none
+  }
+
+  game = carried_out(game, plan.jobs) else panic("the plan can't be built")
+  game.run_until(plan.tick - 1)
+  expect game.times_met(pair) == 0
+  game.run_until(plan.tick)
+  expect game.times_met(pair) == 1 and game.beat(pair.first).place == :landing(plan.site)
+}
+
+test "however a player has strayed, his plans are sound, have no idle job and end the chapter" (
+  chapter: Chapter,
+  moves: [Move; 12],
+) {
+  set_time_limit(5m)
+  var game = strayed(chapter, false, moves)
+  while game.strangers().last() is some(pair) {
+    match game.forecast(pair) {
+      some(date) => game.run_until(date)
+      none => follow_advice(edit game, pair)
+    }
+  }
+
+  expect game.newcomer() is not none or game.is_won()
+}
+
+test "he has a plan for the last newcomer even if every stone has gone on benches" {
+  set_time_limit(120s)
+  var game = opening_of(6)
+  sites = hill.sites.filter(site => Village().has(:landing(site)))[..14]
+  expect game.rebuild(village.from_pieces(sites.map(site => Piece.bench(site))))
+  expect game.stones_left() == 0
+  follow_advice(edit game, pair_of(Resident.all[each(0..6)], :captain))
 }
