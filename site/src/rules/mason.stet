@@ -3,7 +3,7 @@ import ./blueprint
 import ./calendar
 import ./game { Game, allowance }
 import ./hill { Site }
-import ./meetings { next_meeting }
+import ./meetings
 import ./plans { Job, carried_out, finished }
 import ./residents { Pair }
 import ./rounds
@@ -70,7 +70,8 @@ fn prospect(game: Game, pair: Pair, jobs: [Job]) -> Prospect? {
   if rebuilt.cost() > allowance(game.timetables.size) { return none }
   one = rounds.plan(rebuilt, pair.first, game.tick, game.beat(pair.first))
   other = rounds.plan(rebuilt, pair.second, game.tick, game.beat(pair.second))
-  Prospect { jobs, tick: try next_meeting(one, other, game.tick), cost: rebuilt.cost() }
+  tick = try meetings.next_meeting_for_search(one, other, game.tick)
+  Prospect { jobs, tick, cost: rebuilt.cost() }
 }
 
 // The plans of one or two jobs, in the fixed order that settles ties.

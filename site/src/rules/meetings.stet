@@ -51,6 +51,25 @@ pub fn next_meeting(a: Timetable, b: Timetable, now: Int) -> Int? {
   none
 }
 
+// Gives the same answer as `next_meeting`. It's slower to find a near meeting, but far quicker for
+// rounds that never cross, which a search comes upon by the thousand.
+pub fn next_meeting_for_search(a: Timetable, b: Timetable, now: Int) -> Int? {
+  claim if result is some(next) { next > now and meet_at(a, b, next) }
+  claim every tick: Int {
+    if tick > now and meet_at(a, b, tick) { result is some(next) and next <= tick }
+  }
+
+  others = b.landings()
+  if a.landings().any(site => others.has(site)) { return next_meeting(a, b, now) }
+
+  // They can only meet before both have settled into their rounds.
+  for tick in now + 1..=max(now, max(a.settled_at(), b.settled_at())) {
+    if meet_at(a, b, tick) { return tick }
+  }
+
+  none
+}
+
 // How long two rounds take to fall back into step.
 fn joint_period(a: Timetable, b: Timetable) -> Int {
   claim result > 0 and result % a.round.size == 0 and result % b.round.size == 0

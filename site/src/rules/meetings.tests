@@ -45,4 +45,6 @@ test "a meeting on the way back to the round is predicted, though it never comes
 
   expect next_meeting(a, repeating([here]), 5) == 8
   expect next_meeting(a, repeating([here]), 8) is none
+  expect next_meeting_for_search(a, repeating([here]), 5) == 8
+  expect next_meeting_for_search(a, repeating([here]), 8) is none
 }

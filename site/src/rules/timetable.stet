@@ -27,6 +27,10 @@ pub fn Timetable.landing_at(self, tick: Int) -> Site? {
 
 // The landings on the round, each listed once.
 pub fn Timetable.landings(self) -> List<Site> {
+  claim every beat in @round {
+    if beat.place is :landing(site) { result.has(site) }
+  }
+
   var found = List<Site>()
   for beat in @round {
     if beat.place is :landing(site) and not found.has(site) { found.push(site) }
