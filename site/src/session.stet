@@ -3,6 +3,7 @@ import storage
 import extra/undo
 import widgets/toasts
 import ./rules/game { Game, Saved }
+import ./rules/meetings { next_meeting }
 import ./rules/residents { Pair, Resident }
 import ./rules/tools { Tool }
 import ./rules/village { Piece }
@@ -57,7 +58,7 @@ pub var considered: Piece? = none
 pub var open_pair: Pair? = if @current.timetables.size == 2 { first_pair } else { none }
 var pointed_out: Resident? = none
 
-// The pairs who have just met for the first time.
+// The pairs who have just met for the first time, earliest first. Only the first one is shown.
 pub var news = List<Pair>()
 
 // How much of the current tick has gone by. Only the picture uses this.
@@ -119,14 +120,29 @@ fn pass_time(seconds: F64) {
 }
 
 fn run_until(end: Size) {
-  strangers = @current.strangers()
+  (start, strangers) = (@current.tick, @current.strangers())
   @current.run_until(end)
   @history.clear()
   introduced = strangers.filter(pair => @current.times_met(pair) > 0)
-  if not introduced.is_empty() or end > @current.last_introduction + news_ticks {
-    @news = introduced
+  if not introduced.is_empty() {
+    // The greeting that's showing makes way, but any that haven't been seen keep their turn.
+    next_greeting()
+    @news += introduced.sorted_by(pair => first_meeting(pair, start))
+  } else if end > @current.last_introduction + news_ticks {
+    @news = []
   }
 }
+
+fn first_meeting(pair: Pair, start: Int) -> Int {
+  next_meeting(@current.timetable(pair.first), @current.timetable(pair.second), start)
+    else panic("they've met since then")
+}
+
+pub fn next_greeting() {
+  if not @news.is_empty() { @news.remove(0) }
+}
+
+pub fn close_greetings() { @news = [] }
 
 fn enter(next: Mode) {
   // The caption would hide the lowest targets.
@@ -149,6 +165,9 @@ pub fn stop_clock() {
 pub fn skip_to(meeting: Int?) {
   end = meeting else return
   enter(:paused)
+
+  // A skip greets just those whom it introduces, so no older greeting waits ahead of theirs.
+  @news.truncate(1)
   run_until(end)
   save()
 }
