@@ -71,3 +71,12 @@ pub fn play_to(tab: BrowserTab, chapter: Int) {
     tab.click(css(".story .primary"))
   }
 }
+
+pub fn open_row(tab: BrowserTab, names: Str) {
+  if text_of(tab, ".open .names") != names { tab.click(css(".names", text: names)) }
+}
+
+pub fn ask_about(tab: BrowserTab, names: Str) {
+  open_row(tab, names)
+  tab.click("Ask the mason about these two")
+}

@@ -3,7 +3,9 @@ import storage
 import extra/undo
 import widgets/toasts
 import ./rules/game { Game, Saved }
+import ./rules/mason { Advice, Plan }
 import ./rules/meetings { next_meeting }
+import ./rules/plans
 import ./rules/residents { Pair, Resident }
 import ./rules/tools { Tool }
 import ./rules/village { Piece }
@@ -58,6 +60,17 @@ pub var considered: Piece? = none
 pub var open_pair: Pair? = if @current.timetables.size == 2 { first_pair } else { none }
 var pointed_out: Resident? = none
 
+// What the mason says about the open pair. It's dropped before anything changes the game.
+pub var advice: Advice? = none
+pub live plan: Plan? = if @advice is some(:plan(offered)) { offered } else { none }
+
+// A plan that's on offer is never stale. Page tests check this after every event.
+tested claim if @advice is some(:plan(offered)) {
+  @mode == :paused
+    and @open_pair is some(pair)
+    and mason.checked(@current, pair, offered.jobs) == offered
+}
+
 // The pairs who have just met for the first time, earliest first. Only the first one is shown.
 pub var news = List<Pair>()
 
@@ -75,7 +88,7 @@ pub live residents = @current.residents()
 pub live pairs = @current.pairs()
 pub live stones_left = @current.stones_left()
 
-// While a job is being considered, the calendar and the routes show what it would lead to.
+// While a job or a plan is being considered, the calendar and the routes show where it would lead.
 live sketched = sketch()
 pub live is_sketching = @sketched is not none
 pub live shown = @sketched else @current
@@ -150,6 +163,7 @@ fn enter(next: Mode) {
   @mode = next
   @tick_share = 0.0
   @considered = none
+  @advice = none
 }
 
 pub fn toggle_clock() {
@@ -205,11 +219,32 @@ pub fn use_tool(piece: Piece) {
 pub fn undo_job() {
   @history.undo(edit @current)
   @considered = none
+  @advice = none
   save()
 }
 
-// The game as it would be after the job that's being considered.
+pub fn ask_mason() {
+  pair = @open_pair else return
+  enter(:paused)
+  @news = []
+  @advice = mason.advise(@current, pair)
+  save()
+}
+
+pub fn build_plan() {
+  offered = @plan else return
+  after = plans.carried_out(@current, offered.jobs) else panic("a stale plan is always dropped")
+  @history.record(@current)
+  @current = after
+  @advice = none
+  save()
+}
+
+pub fn decline_plan() { @advice = none }
+
+// The game as it would be after the job or the plan that's being considered.
 fn sketch() -> Game? {
+  if @plan is some(offered) { return plans.carried_out(@current, offered.jobs) }
   rebuilt = (try @tool).applied(@village, try @considered)
   var trial = copy @current
   if trial.rebuild(rebuilt) { trial } else { none }
@@ -217,6 +252,7 @@ fn sketch() -> Game? {
 
 pub fn toggle_pair(pair: Pair) {
   @open_pair = if @open_pair == pair { none } else { pair }
+  @advice = none
 }
 
 pub fn point_out(who: Resident?) { @pointed_out = who }

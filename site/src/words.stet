@@ -3,6 +3,8 @@ import ./rules/calendar { Outlook }
 import ./rules/friendship { meetings_for_washing }
 import ./rules/game { day_of }
 import ./rules/hill { landing_name }
+import ./rules/mason { Plan }
+import ./rules/plans { Job }
 import ./rules/residents { Pair, Resident }
 import ./rules/rounds { bench_ticks, landing_ticks }
 import ./rules/tools { Tool }
@@ -44,6 +46,28 @@ pub fn job(tool: Tool, piece: Piece) -> Text {
     :bench(site) => "{start} bench on {landing_name(site)}"
   }
 }
+
+pub fn planned_job(planned: Job) -> Text {
+  match planned {
+    :build(piece) => job(:build(piece.kind()), piece)
+    :take_down(piece) => job(:take_down, piece)
+  }
+}
+
+pub fn promise(plan: Plan, stones_left: Int) -> Text {
+  date = "day {day_of(plan.tick)}, tick {plan.tick.with_commas()}"
+  stones = if stones_left == 0 { "no stones" } else { stones_left.with_noun("stone", "stones") }
+  "They'd meet on {date}, on {landing_name(plan.site)}, with {stones} left."
+}
+
+pub fn sent_home(people: [Resident]) -> Text {
+  last = people.last() else return "Nobody would be sent home."
+  if people.size == 1 { return "{last.called} would be sent home." }
+  others = people[..people.size - 1].map(who => who.called).join(", ")
+  "{others} and {last.called} would be sent home."
+}
+
+expect sent_home([:baker, :widow, :captain]) == "Bruno, Odile and Emil would be sent home."
 
 // `cost` is negative for a job that gives stones back.
 pub fn price(cost: Int, stones_left: Int) -> Text {

@@ -5,6 +5,7 @@ import ../rules/hill
 import ../rules/residents { Pair }
 import ../session
 import ../words
+import ./advice { Mason }
 import ./strips { Strip }
 
 pub view Calendar() {
@@ -76,6 +77,7 @@ view Details(pair: Pair, outlook: Outlook) {
   <div class="details">
     <p class="progress">{words.progress(session.current.times_met(pair))}</p>
     <p class="explanation">{words.explanation(outlook, session.tick)}</p>
+    <Mason pair={pair}/>
     for at, site in calendar.common_landings(session.shown, pair) key site {
       <div class="lane">
         <small>
@@ -92,12 +94,22 @@ view Details(pair: Pair, outlook: Outlook) {
         </Strip>
       </div>
     }
-    if outlook is :meeting(_, _) {
-      <button class="small" on.click={session.skip_to(session.current.forecast(pair))}>
-        "Skip to their meeting"
-      </button>
-    }
+    if outlook is :meeting(_, _) { <Skip pair={pair}/> }
   </div>
+}
+
+view Skip(pair: Pair) {
+  // A skip drops the mason's plan, so it doesn't go to the date that the row is previewing.
+  if session.plan is not none {
+    <p class="unplanned">
+      "Without the plan: {words.when(calendar.outlook(session.current, pair))}"
+    </p>
+  }
+  if session.plan is none or session.current.forecast(pair) is not none {
+    <button class="small" on.click={session.skip_to(session.current.forecast(pair))}>
+      "Skip to their meeting"
+    </button>
+  }
 }
 
 view Legend(pair: Pair) {

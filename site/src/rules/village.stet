@@ -92,7 +92,7 @@ pub fn Village.adding(self, piece: Piece) -> Village? {
   }
 
   if not @has_room_for(piece) { return none }
-  Village { built: @built + [piece] }
+  Village { built: copy @built + [piece] }
 }
 
 // Returns the village without a piece. A landing takes all that stands on it down too.

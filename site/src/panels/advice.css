@@ -1,0 +1,8 @@
+.mason { margin: 0.2rem 0; scroll-margin: 1.5rem 0 0.5rem; outline: none }
+.answer { display: grid; gap: 0.35rem; font-size: 0.85rem; line-height: 1.35 }
+.answer.given { margin-top: 0.4rem; padding: 0.55rem 0.65rem; border: 1px solid var(--rule); border-radius: 10px; background: var(--sheet) }
+h4 { margin: 0; font: 700 1rem var(--font-heading) }
+q { font: italic 1rem/1.2 var(--font-heading) }
+p, li { margin: 0 }
+ol { display: grid; gap: 0.2rem; margin: 0; padding-left: 1.3rem }
+.row { --gap: 0.5rem; margin-top: 0.15rem }

@@ -1,0 +1,154 @@
+import test_tabs { BrowserTab, css, open_tab, wait }
+import ../helpers { ask_about, follow_hint, open_row, play_to, text_of, work }
+import ../rules/residents { Resident }
+
+with test_tabs
+
+fn jobs(tab: BrowserTab) -> List<Text> { tab.texts(css(".answer li")) }
+fn promise(tab: BrowserTab) -> Text { text_of(tab, ".answer p:first-of-type") }
+
+fn places(tab: BrowserTab) -> List<Text?> {
+  Resident.all[..tab.count(css(".walker"))].map(
+    who => tab.attribute(css(".walker.who-{who.name}"), "transform")
+  )
+}
+
+test "a plan can be turned down or built, and then he says to wait" {
+  tab = open_tab("/")
+  ask_about(tab, "Bruno & Odile")
+  expect jobs(tab) == ["Build a bench on Fig Tree Landing"]
+  expect promise(tab) == "They'd meet on day 1, tick 22, on Fig Tree Landing, with 2 stones left."
+  expect tab.is_visible("Nobody would be sent home.")
+  expect text_of(tab, ".stones, .when") == "4 stones | Day 1, tick 22"
+  expect tab.is_visible("Without the plan: Never") and not tab.is_visible("Skip to their meeting")
+  tab.click("No thanks")
+  expect text_of(tab, ".stones, .when") == "4 stones | Never"
+  ask_about(tab, "Bruno & Odile")
+  tab.click("Build it")
+  tab.reload()
+  expect text_of(tab, ".stones, .when") == "2 stones | Day 1, tick 22"
+  ask_about(tab, "Bruno & Odile")
+  expect text_of(tab, ".answer") == "Wait for day 1, tick 22. I have no small plan that beats it."
+  expect tab.is_visible("Skip to their meeting")
+}
+
+test "asking stops the clock, puts the tool down, closes the greetings, and changes nothing else" {
+  tab = open_tab("/")
+  follow_hint(tab, 1)
+  tab.click("Skip to their meeting")
+  expect tab.count(css(".greeting")) == 1
+  tab.click(each("Play", "Bench"))
+  parts = "[role=timer], .stones, .times, .stonework"
+  before = (text_of(tab, parts), places(tab))
+  ask_about(tab, "Bruno & Odile")
+  wait(2s)
+  expect tab.count(css(".greeting, .target")) == 0
+  expect (text_of(tab, parts), places(tab)) == before
+}
+
+test "one Undo takes back a whole plan" {
+  set_time_limit(120s)
+  tab = open_tab("/")
+  play_to(tab, 3)
+  follow_hint(tab, 3)
+  ask_about(tab, "Odile & Ines")
+  expect tab.has_text(css(".answer"), "Wait for day 9, tick 2,107.")
+  before = places(tab)
+  ask_about(tab, "Falco & Ines")
+  expect jobs(tab) == [
+    "Take down the bench on Halfway Landing",
+    "Build a flight from Millstone Landing to Swallow Landing",
+  ]
+  expect promise(tab)
+    == "They'd meet on day 11, tick 2,457, on Halfway Landing, with no stones left."
+  tab.click("Build it")
+  expect text_of(tab, ".open .when") == "Day 11, tick 2,457" and tab.count(css(".is-bench")) == 0
+  tab.click("Undo")
+  expect text_of(tab, ".open .when") == "Day 23, tick 5,462" and tab.count(css(".is-bench")) == 1
+  expect places(tab) == before
+}
+
+// On tick 66, Odile is on the new flight.
+test "he says who would be sent home" {
+  tab = open_tab("/")
+  work(tab, "Flight", "Build a flight from Millstone Landing to Swallow Landing")
+  tab.click("Skip to their meeting")
+  tab.click("Play")
+  wait(1100ms)
+  ask_about(tab, "Bruno & Odile")
+  expect tab.is_visible("Odile would be sent home.")
+  expect tab.attribute(css(".walker.who-widow"), "opacity") == "1"
+  tab.click("Build it")
+  expect tab.attribute(css(".walker.who-widow"), "opacity") == "0"
+  tab.click("Undo")
+  expect tab.attribute(css(".walker.who-widow"), "opacity") == "1"
+}
+
+test "he has no small plan for friends whose stairs are gone" {
+  tab = open_tab("/")
+  play_to(tab, 3)
+  work(tab, "Take down", "Take down Salt Landing")
+  ask_about(tab, "Bruno & Falco")
+  expect text_of(tab, ".answer") == "I have no small plan for these two."
+}
+
+test "a plan can be asked for and built by keyboard" {
+  tab = open_tab("/")
+  tab.press_in("Ask the mason about these two", "enter")
+  tab.press("tab")
+  expect tab.is_focused("Build it")
+  tab.press("enter")
+  expect text_of(tab, ".stones") == "2 stones" and tab.is_focused(css(".mason"))
+}
+
+test "whatever could make a plan stale drops it" {
+  set_time_limit(120s)
+  tab = open_tab("/")
+  follow_hint(tab, 1)
+  tab.click("Skip to their meeting")
+  work(tab, "Landing", "Build Salt Landing")
+  ask_about(tab, "Bruno & Odile")
+  expect tab.is_visible("Build it") and tab.is_visible("If you do that…")
+  match each(
+    "Play",
+    "Skip to their meeting",
+    "Bench",
+    "Undo",
+    "Welcome Falco",
+    "close",
+    "restart",
+    "reload",
+    "other tab",
+  ) {
+    "close" => tab.click(css(".names"))
+    "restart" => for label in ["Start again", "Clear the hillside"] { tab.click(label) }
+    "reload" => tab.reload()
+    "other tab" => open_tab("/").press("4")
+    label => tab.click(label)
+  }
+
+  expect not tab.is_visible("Build it") and tab.is_visible("Who meets when")
+}
+
+test "once a plan is dropped, the row has its own date again" {
+  set_time_limit(120s)
+  tab = open_tab("/")
+  play_to(tab, 6)
+  for way in ["play", "other tab", "other row", "skip"] {
+    ask_about(tab, "Pia & Emil")
+    expect jobs(tab) == ["Build a flight from Salt Landing to Saucer Landing"]
+    expect promise(tab)
+      == "They'd meet on day 34, tick 8,017, on Spyglass Landing, with 3 stones left."
+    expect tab.is_visible("Build it") and tab.is_visible("Without the plan: Day 53, tick 12,646")
+    match way {
+      "play" => tab.click("Play")
+      "other tab" => open_tab("/").press("4")
+      "other row" => open_row(tab, "Lulu & Emil")
+      else => tab.press("n")
+    }
+
+    expect not tab.is_visible("Build it")
+    open_row(tab, "Pia & Emil")
+    expect text_of(tab, ".open .when") == "Day 53, tick 12,646"
+  }
+}
