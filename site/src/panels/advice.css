@@ -4,5 +4,11 @@
 h4 { margin: 0; font: 700 1rem var(--font-heading) }
 q { font: italic 1rem/1.2 var(--font-heading) }
 p, li { margin: 0 }
-ol { display: grid; gap: 0.2rem; margin: 0; padding-left: 1.3rem }
+ol { display: grid; gap: 0.2rem; margin: 0; padding: 0; list-style: none }
+
+/* Each job has the same badge as its chalk on the hill. */
+li { display: flex; gap: 0.4rem }
+li::before { content: "+" / ""; flex: none; width: 1.15rem; height: 1.15rem; border-radius: 50%; background: #1f6f54; color: #fff; font-weight: 700; line-height: 1.15rem; text-align: center }
+li.taking-down::before { content: "×" / ""; background: #b8382b }
+
 .row { --gap: 0.5rem; margin-top: 0.15rem }

@@ -33,7 +33,7 @@ view Offer(plan: Plan) {
   <h4>"The mason's plan"</h4>
   <ol>
     for at, job in plan.jobs key at {
-      <li>{words.planned_job(job)}</li>
+      <li class.taking-down={job is :take_down(_)}>{words.planned_job(job)}</li>
     }
   </ol>
   <p>{words.promise(plan, session.shown.stones_left())}</p>

@@ -109,6 +109,7 @@ test "whatever could make a plan stale drops it" {
   work(tab, "Landing", "Build Salt Landing")
   ask_about(tab, "Bruno & Odile")
   expect tab.is_visible("Build it") and tab.is_visible("If you do that…")
+  expect tab.count(css(".chalk")) == 1
   match each(
     "Play",
     "Skip to their meeting",
@@ -128,6 +129,7 @@ test "whatever could make a plan stale drops it" {
   }
 
   expect not tab.is_visible("Build it") and tab.is_visible("Who meets when")
+  expect tab.count(css(".chalk")) == 0
 }
 
 test "once a plan is dropped, the row has its own date again" {
@@ -147,7 +149,7 @@ test "once a plan is dropped, the row has its own date again" {
       else => tab.press("n")
     }
 
-    expect not tab.is_visible("Build it")
+    expect not tab.is_visible("Build it") and tab.count(css(".chalk")) == 0
     open_row(tab, "Pia & Emil")
     expect text_of(tab, ".open .when") == "Day 53, tick 12,646"
   }

@@ -48,6 +48,10 @@ view ToolButton(tool: Tool) {
 }
 
 fn advice() -> Text {
+  if session.plan is not none {
+    return "In the mason's chalk, a green + goes up and a red × comes down. The rest stays."
+  }
+
   tool = session.tool else return "Pick a tool to build. The clock waits while you work."
   if session.considered is some(piece) {
     return "{words.job(tool, piece)}? {words.price(session.cost_of(tool, piece), session.stones_left)}"

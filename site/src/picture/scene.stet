@@ -2,6 +2,7 @@
 import ../rules/village { all_pieces }
 import ../session
 import ./buildings { Buildings }
+import ./chalk { Chalk }
 import ./garlands { Garlands }
 import ./geometry
 import ./hearts { Hearts, Lanterns }
@@ -28,9 +29,13 @@ pub view Scene() {
       <rect class="dusk" width={geometry.width} height={geometry.height} opacity={@darkness * 0.4}/>
       <Garlands/>
       <Buildings residents={session.residents}/>
+      if session.plan is not none {
+        <rect class="slate" width={geometry.width} height={geometry.height}/>
+      }
       <Trails/>
       <Stonework/>
       for who in session.residents { <Walker who={who}/> }
+      if session.plan is not none { <Chalk/> }
       <Hearts/>
       if session.current.is_won() { <Lanterns/> }
     </g>

@@ -43,7 +43,8 @@ view Target(tool: Tool, piece: Piece) {
   </g>
 }
 
-fn handle(piece: Piece) -> Point {
+// Where a piece's + or × goes.
+pub fn handle(piece: Piece) -> Point {
   match piece {
     :flight(lower, upper) =>
       along_flight(lower, upper, 0.5).moved(heading(lower, upper) * -6.0, -8.0)
