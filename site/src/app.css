@@ -46,3 +46,11 @@ header p { margin: 0.4rem 0 0; line-height: 1.3; color: var(--muted-foreground) 
   h1 { font-size: 1.6rem }
   h1 span { display: inline }
 }
+
+/* On a phone the calendar is a screen below the hill, so a chalked hill stays in view above it. */
+@media (width < 36rem) and (aspect-ratio < 2 / 3) {
+  main { display: flex; flex-direction: column; justify-content: start }
+  .middle { display: contents }
+  .rest { order: 1 }
+  .stage.chalked { position: sticky; top: 0; z-index: 2 }
+}

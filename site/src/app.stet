@@ -10,6 +10,7 @@ import ./panels/pairs { Calendar }
 import ./panels/story { Story }
 import ./panels/toolbox { Toolbox }
 import ./picture/scene { Scene }
+import ./session
 
 view Page() {
   <main class="light" on.keydown={keys.press(event)}>
@@ -25,7 +26,7 @@ view Page() {
       </div>
     </div>
     <div class="middle">
-      <div class="stage">
+      <div class="stage" class.chalked={session.plan is not none}>
         <Zoomable label="The hillside" most={3.0}><Scene/></Zoomable>
         <News/>
       </div>

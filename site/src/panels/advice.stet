@@ -17,7 +17,7 @@ pub view Mason(pair: Pair) {
     <button class="small" on.click={ask()}>"Ask the mason about these two"</button>
     <div class="answer" class.given={session.advice is not none} aria-live="polite">
       match session.advice {
-        some(:plan(plan)) => <Offer plan={plan}/>
+        some(:plan(plan)) => <Offer plan={plan} pair={pair}/>
         some(:wait) => {
           date = words.when(calendar.outlook(session.current, pair)).lower_ascii()
           <q>"Wait for {date}. I have no small plan that beats it."</q>
@@ -29,8 +29,8 @@ pub view Mason(pair: Pair) {
   </div>
 }
 
-view Offer(plan: Plan) {
-  <h4>"The mason's plan"</h4>
+view Offer(plan: Plan, pair: Pair) {
+  <h4>"His plan for {words.names(pair)}"</h4>
   <ol>
     for at, job in plan.jobs key at {
       <li class.taking-down={job is :take_down(_)}>{words.planned_job(job)}</li>

@@ -1,4 +1,4 @@
-import test_tabs { BrowserTab, css, open_tab, wait }
+import test_tabs { BrowserTab, css, open_blank_tab, open_tab, wait }
 import ../helpers { ask_about, follow_hint, open_row, play_to, text_of, work }
 import ../rules/residents { Resident }
 
@@ -99,6 +99,21 @@ test "a plan can be asked for and built by keyboard" {
   expect tab.is_focused("Build it")
   tab.press("enter")
   expect text_of(tab, ".stones") == "2 stones" and tab.is_focused(css(".mason"))
+}
+
+test "on a phone, a tap shows the chalk and the plan together, and another builds it" {
+  set_time_limit(120s)
+  tab = open_blank_tab()
+  tab.add_touch_screen()
+  tab.resize(360, 740)
+  tab.visit("/")
+  play_to(tab, 2)
+  tab.tap("Ask the mason about these two")
+  (hill, answer) = (tab.bounding_box(css(".scene")), tab.bounding_box(css(".answer")))
+  expect hill.y >= 0.0 and hill.y + hill.height <= answer.y and answer.y + answer.height <= 740.0
+  expect not tab.overflows_horizontally(css("html"))
+  tab.tap("Build it")
+  expect text_of(tab, ".stones, .open .when") == "1 stone | Day 9, tick 2,072"
 }
 
 test "whatever could make a plan stale drops it" {
