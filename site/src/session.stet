@@ -20,19 +20,27 @@ const first_pair = Pair { first: :baker, second: :widow }
 // Brisk would take over a million years to get here, and the clock has room to go 63 times further.
 const latest_credible_tick = 1 << 50
 
+// Nobody could ask this often either.
+const most_credible_plans = 1 << 50
+
 // The clock never runs while a tool is in hand.
 type Mode = running | paused | building(tool: Tool)
+
+data Progress { game: Game, plans_shown: Size = 0 }
 
 // When another tab saves, this one stops its own clock and follows that game. Only the area
 // `:unsent` outlasts a crash of the browser.
 live slot =
-  storage.slot("village", Saved {}, area: :unsent, on.outside_change: switch_to(saved_game()))
+  storage.slot("village", Saved {}, area: :unsent, on.outside_change: switch_to(saved_progress()))
 
 // Earlier versions of the page saved here. It's only read until `slot` has a game.
 live old_slot = storage.slot("village", Saved {})
 live latest_save: Saved? = @slot.found else @old_slot.found
 
-pub var current = saved_game()
+pub var current = saved_progress().game
+
+// How many plans the mason showed before the win, whether or not they were built.
+pub var plans_shown: Size = saved_progress().plans_shown
 
 // Someone who comes back to a game finds it paused.
 var mode: Mode = if @latest_save is none { :running } else { :paused }
@@ -225,9 +233,13 @@ pub fn undo_job() {
 
 pub fn ask_mason() {
   pair = @open_pair else return
+
+  // A second press would only count the same showing twice.
+  if @plan is not none { return }
   enter(:paused)
   @news = []
   @advice = mason.advise(@current, pair)
+  if @plan is not none and not @current.is_won() { @plans_shown += 1 }
   save()
 }
 
@@ -268,7 +280,7 @@ pub fn welcome() {
 }
 
 pub fn start_again() {
-  switch_to(Game())
+  switch_to(Progress { game: Game() })
   @open_pair = first_pair
   enter(:running)
   save()
@@ -280,19 +292,27 @@ fn save() {
 
   // Other tabs only hear of a save that differs from the last. With a new serial they hear that
   // this one has taken over, even if it has only picked up a tool.
-  next = Saved { ..@current.saved(), serial: known.serial +% 1 }
+  next = Saved { ..@current.saved(), serial: known.serial +% 1, plans_shown: @plans_shown }
   @slot.change(newest => if newest == known or newest.beats.is_empty() { newest = copy next })
-  if @slot.value != next { switch_to(saved_game()) }
+  if @slot.value != next { switch_to(saved_progress()) }
 }
 
-fn saved_game() -> Game {
-  restored = @latest_save?.restored() else return Game()
-  if restored.tick <= latest_credible_tick { restored } else { Game() }
+fn saved_progress() -> Progress {
+  if @latest_save is some(saved) and is_credible(saved) and saved.restored() is some(restored) {
+    Progress { game: restored, plans_shown: saved.plans_shown }
+  } else {
+    Progress { game: Game() }
+  }
 }
 
-fn switch_to(take other: Game) {
+fn is_credible(saved: Saved) -> Bool {
+  saved.tick <= latest_credible_tick and saved.plans_shown <= most_credible_plans
+}
+
+fn switch_to(take other: Progress) {
   enter(:paused)
-  @current = other
+  @plans_shown = other.plans_shown
+  @current = other.game
   @history.clear()
   @open_pair = none
   @pointed_out = none

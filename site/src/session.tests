@@ -1,5 +1,6 @@
+import json
 import test_tabs { BrowserTab, css, open_blank_tab, open_tab, role, wait }
-import ./helpers { follow_hint, play_to, text_of, work }
+import ./helpers { ask_about, follow_hint, play_to, text_of, work }
 
 with test_tabs
 
@@ -112,6 +113,7 @@ test "a save with a figure that no play could reach gives a new game" {
     (`"tick":0`, `"tick":72057594037927936`),
     (`"meeting_counts":[0]`, `"meeting_counts":[72057594037927936]`),
     (`"last_introduction":0`, `"last_introduction":1`),
+    (`"plans_shown":0`, `"plans_shown":72057594037927936`),
   )
 
   tab = open_tab("/")
@@ -173,6 +175,7 @@ test "whatever a tab does after missing a save, it follows that game and leaves 
     "Build a bench on Halfway Landing",
     "Undo",
     "Skip to the next introduction",
+    "Ask the mason about these two",
   )
 
   // With no control, it's the running clock that saves.
@@ -229,5 +232,40 @@ test "a game that an earlier version saved is carried on" {
   expect text_of(tab, "[role=timer], .times, .when") == "Day 1 tick 22 | ♥ 1 | Day 4, tick 793"
   tab.click("Welcome Falco")
   tab.reload()
-  expect tab.count(css(".neighbor")) == 3
+  expect tab.count(css(".neighbor")) == 3 and plans_saved(tab) == 0
+}
+
+fn plans_saved(tab: BrowserTab) -> Int {
+  json.decode<Saved>(tab.stored(:unsent, "village") else panic("nothing was saved")).plans_shown
+}
+
+test "each showing of a plan counts once, and only starting again lowers the count" {
+  tab = open_tab("/")
+  for _ in 0..2 { ask_about(tab, "Bruno & Odile") }
+  expect plans_saved(tab) == 1
+  tab.click("Build it")
+  tab.click("Undo")
+  expect plans_saved(tab) == 1
+  ask_about(tab, "Bruno & Odile")
+  expect plans_saved(tab) == 2
+  tab.click("Start again")
+  tab.click("Clear the hillside")
+  expect plans_saved(tab) == 0
+}
+
+test "two tabs share one count, and only the last to ask has a plan" {
+  (first, second) = (open_tab("/"), open_tab("/"))
+  for tab in [first, second, first] { ask_about(tab, "Bruno & Odile") }
+  expect plans_saved(first) == 3
+  expect first.is_visible("Build it") and not second.is_visible("Build it")
+}
+
+test "a plan isn't built in a game that has moved on unheard" {
+  tab = open_tab("/")
+  ask_about(tab, "Bruno & Odile")
+  miss_a_save(tab)
+  newer = tab.stored(:unsent, "village")
+  tab.click("Build it")
+  expect tab.stored(:unsent, "village") == newer
+  expect text_of(tab, ".stones") == "8 stones" and tab.is_disabled("Undo")
 }

@@ -52,6 +52,8 @@ test "six greetings come one at a time, earliest first" {
     == ["Lulu", "Odile", "Bruno", "Pia", "Ines", "Falco"].map(name => "{name} meets Emil")
   tab.click("Close the greetings")
   expect tab.count(css(".greeting")) == 0
+  expect tab.has_text(css(".story"), "It took 38 days.")
+  expect text_of(tab, ".credit") == "No plan of his was needed."
 }
 
 test "closing the greetings closes those that are waiting too" {

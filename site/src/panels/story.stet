@@ -57,4 +57,11 @@ view Ending(days: Int) {
       "The old mason did it in {chapters.masons_days}, and thinks that you could be quicker."
     }
   </p>
+  <p class="credit">
+    if session.plans_shown == 0 {
+      "No plan of his was needed."
+    } else {
+      "He showed you {session.plans_shown.with_noun("plan", "plans")}."
+    }
+  </p>
 }

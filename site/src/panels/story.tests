@@ -1,5 +1,5 @@
 import test_tabs { css, open_tab, role, wait }
-import ../helpers { follow_hint, introduce_everyone, play_to, text_of }
+import ../helpers { ask_about, follow_hint, introduce_everyone, play_to, text_of, work }
 
 with test_tabs
 
@@ -61,4 +61,57 @@ test "the hints win the game, in as many days as the mason says" {
   tab.click("Skip to their meeting")
   expect text_of(tab, "[role=timer] strong") == "Day 42"
   expect tab.has_text(css(".story"), "It took {chapters.masons_days} days.")
+}
+
+test "the ending counts the plans that were shown before the win, built or not" {
+  set_time_limit(5m)
+  tab = open_tab("/")
+  for answer in ["No thanks", "Build it"] {
+    ask_about(tab, "Bruno & Odile")
+    tab.click(answer)
+  }
+
+  // He only says to wait, which is no plan.
+  ask_about(tab, "Bruno & Odile")
+  tab.reload()
+  introduce_everyone(tab)
+  for chapter in 2..=6 {
+    tab.click(css(".story .primary"))
+    follow_hint(tab, chapter)
+    introduce_everyone(tab)
+  }
+
+  expect tab.has_text(css(".story"), "It took 38 days.")
+  expect text_of(tab, ".credit") == "He showed you 2 plans."
+  ask_about(tab, "Falco & Ines")
+  expect tab.is_visible("Build it") and text_of(tab, ".credit") == "He showed you 2 plans."
+}
+
+test "a player who has overspent can win by the mason's plans alone" {
+  set_time_limit(5m)
+  tab = open_tab("/")
+  work(tab, "Bench", "Build a bench on Fig Tree Landing")
+  work(tab, "Bench", "Build a bench on Halfway Landing")
+  introduce_everyone(tab)
+  tab.click("Welcome Falco")
+  ask_about(tab, "Bruno & Falco")
+  expect text_of(tab, ".taking-down") == "Take down the bench on Halfway Landing"
+  expect tab.has_text(css(".answer"), "day 9, tick 2,072, on Crust Landing, with 1 stone left.")
+  tab.click("Build it")
+  tab.click("Skip to their meeting")
+  expect tab.texts(role(:timer)) == ["Day 9 tick 2,072"]
+  expect tab.attribute(css(".gathering"), "transform") == "translate(335.0 523.0)"
+
+  var plans = 1
+  while tab.count(css(".credit")) == 0 {
+    if tab.texts(css("[aria-label='Yet to meet'] li:has(.never) .names")).first() is some(names) {
+      ask_about(tab, names)
+      tab.click("Build it")
+      plans += 1
+    } else {
+      tab.click(css(".skip:enabled, .story .primary"))
+    }
+  }
+
+  expect text_of(tab, ".credit") == "He showed you {plans} plans."
 }

@@ -284,6 +284,8 @@ pub data Saved {
   last_introduction: Size = 0,
   // This tells one save from the next, and is no part of the game.
   serial: u32 = 0,
+  // The session keeps this count outside the game too, where Undo can't lower it.
+  plans_shown: Size = 0,
 }
 
 pub Saved is Json
