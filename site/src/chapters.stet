@@ -31,6 +31,8 @@ pub table hint(newest: Resident) -> Str {
   :captain         => "With Cypress joined to Spyglass, lay Lemon Landing and join it to Melon and Fig Tree. That way is 29 steps."
 }
 
+pub const hint_caveat = "This assumes the earlier hints. For advice on the village as it stands, open a row of the calendar and ask the mason."
+
 // What the first of a pair says to the second, when they first meet.
 pub table greeting(first: Resident, second: Resident) -> Str {
   :baker      | :widow      => "Eleven years I've been overtaking you, madam. Have a bun."

@@ -30,6 +30,11 @@ pub view Help(on.close) {
         "at a + to try a job before you pay for it."
       </li>
       <li>
+        <strong>"If you're stuck, ask the mason. "</strong>
+        "Open a pair's row, and he'll look for a plan to chalk on the hill. The ending says how "
+        "many he showed you."
+      </li>
+      <li>
         <strong>"You can always change your mind. "</strong>
         "Taking a thing down returns its stones. Anyone who is left with no way on, or with a "
         "gap in their round, starts again from home."

@@ -26,6 +26,7 @@ view Chapter(newest: Resident) {
   <h2>{chapters.title(newest)}</h2>
   <p aria-live="polite">
     if @shows_hint { {chapters.hint(newest)} } else { {chapters.opening(newest)} }
+    if @shows_hint and newest != :widow { <em>" {chapters.hint_caveat}"</em> }
   </p>
   <button class="link" on.click={@shows_hint = not @shows_hint}>
     if @shows_hint { "Back to the story" } else { "Ask the old mason for a hint" }

@@ -45,6 +45,17 @@ test "asking for one hint doesn't give away the next" {
   expect tab.has_text(css(".story"), "Falco has sardines to sell")
 }
 
+test "from chapter 2, a hint says that it assumes the earlier ones, and points to the calendar" {
+  chapter = each(1, 2)
+  tab = open_tab("/")
+  play_to(tab, chapter)
+  expect not tab.has_text(css(".story"), "assumes the earlier hints")
+  tab.click("Ask the old mason for a hint")
+  for words in ["assumes the earlier hints", "open a row of the calendar"] {
+    expect tab.has_text(css(".story"), words) == (chapter == 2)
+  }
+}
+
 test "the hints win the game, in as many days as the mason says" {
   set_time_limit(120s)
   tab = open_tab("/")
