@@ -231,6 +231,13 @@ pub fn Game.rebuild(edit self, take rebuilt: Village) -> Bool {
     }
   }
 
+  // So one resident's new timetable can be worked out without the others'.
+  claim if result {
+    every at, timetable in old @timetables {
+      @timetables[at] == rounds.plan(@village, Resident.all[at], @tick, timetable.beat_at(@tick))
+    }
+  }
+
   if rebuilt.cost() > allowance(@timetables.size) { return false }
   @timetables = @residents().map(who => rounds.plan(rebuilt, who, @tick, @beat(who)))
   @village = rebuilt

@@ -55,6 +55,10 @@ data Prospect { jobs: List<Job>, tick: Int, cost: Int }
 // Soundness takes everyone's timetable, and a date takes only two. So every plan is dated first,
 // and then they're checked from the best down.
 fn best_small_plan(game: Game, pair: Pair) -> Plan? {
+  claim if result is some(plan) {
+    plan.holds_for(game, pair) and if game.forecast(pair) is some(date) { plan.tick < date }
+  }
+
   present = game.forecast(pair)
   prospects = small_plans(game.village).filter_map(jobs => prospect(game, pair, jobs))
   for it in prospects.sorted_by(it => (it.tick, it.jobs.size, it.cost)) {
@@ -66,6 +70,10 @@ fn best_small_plan(game: Game, pair: Pair) -> Plan? {
 }
 
 fn prospect(game: Game, pair: Pair, jobs: [Job]) -> Prospect? {
+  claim if checked(game, pair, jobs) is some(plan) {
+    result is some(it) and it.jobs == jobs and it.tick == plan.tick
+  }
+
   rebuilt = try finished(game.village, jobs)
   if rebuilt.cost() > allowance(game.timetables.size) { return none }
   one = rounds.plan(rebuilt, pair.first, game.tick, game.beat(pair.first))

@@ -2,6 +2,8 @@
 // without the planner or the search, to catch a mistake that the rules of walking share with those.
 import ./game { Game }
 import ./hill { Site }
+import ./mason
+import ./plans
 import ./residents { Leg, Pair, Resident }
 import ./routes { Climb, total_steps }
 import ./rounds { route_for, way_on }
@@ -147,5 +149,18 @@ pub proof fn a_reload_changes_nothing(game: Game, who: Resident, tick: Int) {
     prove Resident.all[Int(who)] == who
     resumes_in_place(game.village, who, game.timetable(who), game.tick)
     same_future(game.village, who, again.timetable(who), game.timetable(who), game.tick, tick)
+  }
+}
+
+// Whatever plan the mason gives can be built, and harms nobody. The pair then come together on the
+// tick and the landing that he named, and on no `tick` before it.
+pub proof fn the_mason_keeps_his_word(game: Game, pair: Pair, tick: Int) {
+  claim if mason.advise(game, pair) returns :plan(plan) {
+    plans.carried_out(game, plan.jobs) is some(after)
+      and plans.is_sound(game, after)
+      and plan.tick > game.tick
+      and after.meet_at(pair, plan.tick)
+      and after.timetable(pair.first).landing_at(plan.tick) == plan.site
+      and if game.tick < tick < plan.tick { not after.meet_at(pair, tick) }
   }
 }
