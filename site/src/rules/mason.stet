@@ -50,36 +50,57 @@ pub fn checked(game: Game, pair: Pair, jobs: [Job]) -> Plan? {
   Plan { jobs, tick, site }
 }
 
-data Prospect { jobs: List<Job>, tick: Int, cost: Int }
+// A plan's date, its number of jobs, and the stones in use after it. The lowest rank is the best.
+type Rank = (Int, Int, Int)
 
-// Soundness takes everyone's timetable, and a date takes only two. So every plan is dated first,
-// and then they're checked from the best down.
+// Soundness takes everyone's timetable, and a rank takes only two. So a plan is only checked if it
+// would be the best so far.
 fn best_small_plan(game: Game, pair: Pair) -> Plan? {
   claim if result is some(plan) {
-    plan.holds_for(game, pair) and if game.forecast(pair) is some(date) { plan.tick < date }
+    plan.holds_for(game, pair) and beats(plan.tick, game.forecast(pair))
+  }
+
+  // No sound plan on the list is sooner.
+  claim every jobs in small_plans(game.village) {
+    if checked(game, pair, jobs) is some(rival) and beats(rival.tick, game.forecast(pair)) {
+      result is some(plan) and plan.tick <= rival.tick
+    }
   }
 
   present = game.forecast(pair)
-  prospects = small_plans(game.village).filter_map(jobs => prospect(game, pair, jobs))
-  for it in prospects.sorted_by(it => (it.tick, it.jobs.size, it.cost)) {
-    if present is some(date) and date <= it.tick { break }
-    if checked(game, pair, it.jobs) is some(plan) { return plan }
+  candidates = small_plans(game.village)
+  var best: (Rank, Plan)? = none
+  for at, jobs in candidates {
+    invariant if best is some((rank, plan)) {
+      plan.holds_for(game, pair) and beats(plan.tick, present) and rank.0 == plan.tick
+    }
+
+    invariant every earlier in candidates[..at] {
+      if checked(game, pair, earlier) is some(rival) and beats(rival.tick, present) {
+        best is some((_, plan)) and plan.tick <= rival.tick
+      }
+    }
+
+    rank = rank_of(game, pair, jobs) else continue
+    if not beats(rank.0, present) or (best is some((lowest, _)) and lowest <= rank) { continue }
+    if checked(game, pair, jobs) is some(plan) { best = (rank, plan) }
   }
 
-  none
+  (try best).1
 }
 
-fn prospect(game: Game, pair: Pair, jobs: [Job]) -> Prospect? {
-  claim if checked(game, pair, jobs) is some(plan) {
-    result is some(it) and it.jobs == jobs and it.tick == plan.tick
-  }
+fn beats(tick: Int, date: Int?) -> Bool {
+  if date is some(present) { tick < present } else { true }
+}
+
+fn rank_of(game: Game, pair: Pair, jobs: [Job]) -> Rank? {
+  claim if checked(game, pair, jobs) is some(plan) { result is some(rank) and rank.0 == plan.tick }
 
   rebuilt = try finished(game.village, jobs)
   if rebuilt.cost() > allowance(game.timetables.size) { return none }
   one = rounds.plan(rebuilt, pair.first, game.tick, game.beat(pair.first))
   other = rounds.plan(rebuilt, pair.second, game.tick, game.beat(pair.second))
-  tick = try meetings.next_meeting_for_search(one, other, game.tick)
-  Prospect { jobs, tick, cost: rebuilt.cost() }
+  (try meetings.next_meeting_for_search(one, other, game.tick), Int(jobs.size), rebuilt.cost())
 }
 
 // The plans of one or two jobs, in the fixed order that settles ties.

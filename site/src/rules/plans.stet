@@ -1,5 +1,6 @@
 // A plan is a list of ordinary jobs, done as one rebuilding.
 import ./game { Game, allowance }
+import ./meetings { next_meeting }
 import ./residents { Pair, Resident }
 import ./rounds
 import ./village { Piece, Village }
@@ -36,9 +37,27 @@ pub spec fn is_sound(before: Game, after: Game) -> Bool {
     }
 }
 
+// A pair's date, if this village were to replace the game's.
+spec fn date_in(village: Village, game: Game, pair: Pair) -> Int? {
+  one = rounds.plan(village, pair.first, game.tick, game.beat(pair.first))
+  other = rounds.plan(village, pair.second, game.tick, game.beat(pair.second))
+  next_meeting(one, other, game.tick)
+}
+
 // Returns the game after a plan, or none if that can't be built or isn't sound.
 pub fn carried_out(game: Game, jobs: [Job]) -> Game? {
   claim if result is some(after) { is_sound(game, after) }
+
+  // It's only refused if a job can't be done, the stones are short, or it would do harm.
+  claim if result is none and finished(game.village, jobs) is some(village) {
+    village.cost() > allowance(game.timetables.size)
+      or (any who in game.residents() {
+        has_round(game.village, who) and not has_round(village, who)
+      })
+      or any pair in game.strangers() {
+        game.forecast(pair) is not none and date_in(village, game, pair) is none
+      }
+  }
 
   // It takes no time, and neither makes nor breaks a friendship.
   claim if result is some(after) {
