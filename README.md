@@ -11,6 +11,13 @@ It's written in Stet, whose pages are experimental. It has only been tried in Ch
     stet prove --thorough
     stet test --thorough --scripts
 
+## Questions for the owner
+
+- **Should asking again count, while his plan is still showing?** It doesn't, so a double click is one
+  plan. Asking after "No thanks" does count.
+- **Should unread greetings wait for ever?** They still go as they did: 40 ticks after the last
+  introduction, or with a tool, a newcomer or another skip.
+
 ## Playing
 
 - Pick a tool, and click a **+** on the hill. Pointing at one, or tabbing to it, first shows what it
@@ -101,6 +108,13 @@ These hold where the calls that they speak of return. That they do, without a pa
 - **The story.** A welcome brings one newcomer just when everyone here has met and a home is left.
   The game is won just when all 21 pairs have met. The score moves to each first meeting, and at no
   other time.
+- **The mason.** Each plan that he gives can be built, is sound, and beats any date that the pair had.
+  Once it's built, they next meet on the tick and the landing that he named. He only says to wait if
+  they have a date, and only tells friends that he has no small plan. No sound plan on his list of
+  small ones is sooner than the one he gives, and a longer plan has no idle job.
+- **Building a plan.** It's checked against the game as it is then, and refused just when a job can't
+  be done or it isn't sound. It takes no time and changes no friendship, and only the finished village
+  sends anyone home.
 - **Restoring.** Any game can be restored from its own saved record. It has the same tick, village
   and friendships, and everyone is in the same place on every tick to come. No save, however it's
   been edited, gives a game with a last introduction in the future, or more meetings of a pair than
@@ -110,16 +124,25 @@ These hold where the calls that they speak of return. That they do, without a pa
 
 - The session, which joins those rules to the page: which job a click does, when the clock runs,
   when a game is saved, its trip through JSON and the browser's storage, and following another tab.
-- That Undo never takes back a tick, a newcomer or a meeting. That's a `tested claim`, which the page
-  tests check after every event. The built page doesn't check it.
+- That Undo never takes back a tick, a newcomer or a meeting, and that a plan on offer is never
+  stale. Those are `tested claim`s, which the page tests check after every event. The built page
+  doesn't check them.
+- That the mason's list has every plan of one or two jobs, and how he settles ties. A slow model tries
+  every job or two with the player's tools, on generated games.
+- That he always has a longer plan. He cuts it down from a blueprint, which is checked on every call.
+  There's one for each number of residents, and a test tries each pair in it at every stagger of their
+  rounds, and finds that they meet.
+- That asking leaves the game alone, the count of plans, the names of those who'd be sent home, and
+  the order of greetings.
 - Which route wins a tie, and which reason is given for "Never".
 - The tables of flights, paces, errands and stones, which the proofs take as given, and that the
   hints win the game.
-- That a save whose figures don't add up, or whose tick is past 2⁵⁰, gives a new game. In any other,
-  a piece that can't stand is left out, a walker with no way on goes home, and the rest is believed.
+- That a save whose figures don't add up, or whose tick or count of plans is past 2⁵⁰, gives a new
+  game. In any other, a piece that can't stand is left out, a walker with no way on goes home, and the
+  rest is believed.
 - That a crash of the browser keeps the save. The page test only imitates one.
 - All that the page shows. Page tests read back the calendar's dates and marks, the lengths of
-  rounds, the routes, the walkers' positions, the stones, the baskets and the washing.
+  rounds, the routes, the walkers' positions, the stones, the baskets, the washing and the chalk.
 
 ## The code
 
@@ -127,9 +150,10 @@ These hold where the calls that they speak of return. That they do, without a pa
 |-|-|
 | rules/ | The hill, routes, timetables, forecasts and the game, with no vars or views |
 | rules/walking.stet, rules/promises.stet | The rules that timetables obey, and what follows from them. Their lemmas are in rules/proofs/ |
+| rules/plans.stet, rules/mason.stet, rules/blueprint.stet | What makes a plan sound, the search for one, and the village that the search falls back on |
 | session.stet | The page's state, and all that changes it |
 | picture/ | The SVG village |
-| panels/ | The calendar, the tools, the clock and the story |
+| panels/ | The calendar, the tools, the clock, the story, the greetings and the mason's answer |
 | chapters.stet, words.stet | The story's text, and the sentences that describe the game |
 
 The page uses Stet's look, icons, dialog, toasts, shortcuts, extra/undo and extra/zoomable. It leaves
