@@ -146,7 +146,6 @@ pub proof fn a_reload_changes_nothing(game: Game, who: Resident, tick: Int) {
   }
 
   if game.saved() returns saved and saved.restored() returns some(again) {
-    prove Resident.all[Int(who)] == who
     resumes_in_place(game.village, who, game.timetable(who), game.tick)
     same_future(game.village, who, again.timetable(who), game.timetable(who), game.tick, tick)
   }
