@@ -28,6 +28,13 @@ pub fn advise(game: Game, pair: Pair) -> Advice {
   // Nobody is put to work for a meeting that's no sooner than the one they had.
   claim if result is :plan(plan) and game.forecast(pair) is some(date) { plan.tick < date }
 
+  // If a sound plan on his list beats their date, he gives one that's at least as soon.
+  claim every jobs in small_plans(game.village) {
+    if checked(game, pair, jobs) is some(rival) and beats(rival.tick, game.forecast(pair)) {
+      result is :plan(plan) and plan.tick <= rival.tick
+    }
+  }
+
   // Nobody is told to wait for a meeting that will never come.
   claim if result is not :plan(_) { (result is :wait) == (game.forecast(pair) is not none) }
 
@@ -58,13 +65,6 @@ type Rank = (Int, Int, Int)
 fn best_small_plan(game: Game, pair: Pair) -> Plan? {
   claim if result is some(plan) {
     plan.holds_for(game, pair) and beats(plan.tick, game.forecast(pair))
-  }
-
-  // No sound plan on the list is sooner.
-  claim every jobs in small_plans(game.village) {
-    if checked(game, pair, jobs) is some(rival) and beats(rival.tick, game.forecast(pair)) {
-      result is some(plan) and plan.tick <= rival.tick
-    }
   }
 
   present = game.forecast(pair)
