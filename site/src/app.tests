@@ -1,5 +1,5 @@
 import test_tabs { BrowserTab, css, open_blank_tab, open_tab, role, wait }
-import ./helpers { follow_hint, play_to, text_of }
+import ./helpers { follow_hint, open_row, play_to, text_of }
 import ./rules/residents { Resident }
 
 with test_tabs
@@ -58,6 +58,9 @@ test "the clock never runs behind a dialog, whichever button opens one" {
   var dialogs = 0
   for label in tab.texts(css("button:enabled")).filter(text => not text.is_empty()) {
     if tab.is_visible("Play") { tab.press("p") }
+
+    // One button closes the row that another is in.
+    open_row(tab, "Bruno & Odile")
     tab.click(css("button", text: label))
     if tab.count(css("dialog")) == 0 { continue }
     dialogs += 1

@@ -13,7 +13,7 @@ pub view Mason(pair: Pair) {
   }
 
   // The focus falls back to this element when a button that had it goes.
-  <div id="mason" class="mason" tabindex="-1">
+  <section id="mason" class="mason" aria-label="The mason's advice" tabindex="-1">
     <button class="small" on.click={ask()}>"Ask the mason about these two"</button>
     <div class="answer" class.given={session.advice is not none} aria-live="polite">
       match session.advice {
@@ -26,7 +26,7 @@ pub view Mason(pair: Pair) {
         none => {}
       }
     </div>
-  </div>
+  </section>
 }
 
 view Offer(plan: Plan, pair: Pair) {
