@@ -13,10 +13,12 @@ It's written in Stet, whose pages are experimental. It has only been tried in Ch
 
 ## Questions for the owner
 
-- **Should asking again count, while his plan is still showing?** It doesn't, so a double click is one
-  plan. Asking after "No thanks" does count.
-- **Should unread greetings wait for ever?** They still go as they did: 40 ticks after the last
-  introduction, or with a tool, a newcomer or another skip.
+- **What should a kept plan do once the game has moved on?** The ticket lets it outlast the clock and
+  the tools, and doesn't say. His word and soundness must always hold, so its date is worked out again
+  each time that it's shown. If it can't be built, isn't sound or gives the pair no date, it's listed
+  with the reason, and has no chalk and no "Build it". It stays kept, since it may work again.
+- **May a kept plan be built if it no longer beats the pair's date?** It may, and it says that it's no
+  sooner. He'd never give such a plan afresh.
 
 ## Playing
 
@@ -29,11 +31,18 @@ It's written in Stet, whose pages are experimental. It has only been tried in Ch
   **Build it** does all of it, and one Undo takes it back. **No thanks** drops it. So does running the
   clock, skipping, picking up a tool, Undo, closing the row or opening another, a newcomer, starting
   again, reloading or playing in another tab.
+- **Keep it for later** clears the chalk, and marks the pair's row "Plan kept". A pair has one kept
+  plan at most, and keeping another replaces it. The open row then offers **Show the kept plan**, which
+  stops the clock and puts down any tool, as asking does. **Build it** uses that plan up, even if you
+  then Undo, and **No thanks** throws it away. Whatever else clears the chalk leaves it kept, and so
+  does building or refusing a fresh plan. Kept plans are saved, and starting again clears them.
 - The ending says how many plans he showed before the win, built or not. The count is saved, and Undo
-  doesn't lower it. New games and older saves begin at none.
+  doesn't lower it. New games and older saves begin at none. Showing a kept plan doesn't count, and nor
+  does asking again while a fresh plan is showing. Asking while a kept one is showing does.
 - Each written hint assumes the earlier ones, and from chapter 2 it says so.
 - Greetings show one at a time, earliest first, with buttons for the next and to close them. Asking
-  the mason closes them too.
+  the mason or showing a kept plan closes them too. Unread ones go 40 ticks after the last
+  introduction, or with a tool, a newcomer or another skip.
 - Point at someone under **Daily rounds**, or tab to them, to see their route by itself.
 - **Play** runs the clock, and **Skip** runs it up to a meeting. It waits while you hold a tool,
   and stops when a dialog opens.
@@ -77,12 +86,17 @@ round keeps one, and every pair of strangers who have a date keep one, though it
    the rest can't be built, isn't sound or gives them no date. He has one in every game that play can
    reach.
 4. If there's none and they're friends at Never, he says that he has no small plan for them.
+5. A kept plan is only its jobs. Each time that it's shown, its date, its landing, the stones left and
+   who'd be sent home are worked out for the game as it is then. It can be built just when it's sound
+   and gives the pair a date. Otherwise he says what's in the way.
 
 These must always hold:
 
 - Build his plan and rebuild nothing more, and the pair next meets on the tick and landing he named.
 - Every plan that can be built is sound for the game as it is then.
 - Asking changes nothing in the village, the time or anyone's friendships.
+- Keeping a plan, or showing a kept one, changes none of those, nor the count of plans.
+- A kept plan's jobs are the ones that he gave for that pair, and he never swaps in others.
 
 ## What's proved
 
