@@ -81,11 +81,11 @@ pub fn carried_out(game: Game, jobs: [Job]) -> Game? {
   after
 }
 
-fn loses_round(before: Village, after: Village, who: Resident) -> Bool {
+pub fn loses_round(before: Village, after: Village, who: Resident) -> Bool {
   rounds.blocked_leg(after, who) is not none and rounds.blocked_leg(before, who) is none
 }
 
-fn loses_date(before: Game, after: Game, pair: Pair) -> Bool {
+pub fn loses_date(before: Game, after: Game, pair: Pair) -> Bool {
   after.forecast(pair) is none and before.forecast(pair) is not none
 }
 

@@ -1,0 +1,67 @@
+import ./hinted { after_jobs_of, opening_of, work }
+
+const pair = Pair { first: :baker, second: :widow }
+const fig_tree: List<Job> = [:build(:bench(33))]
+
+// The first chapter, after the player has waited and then done some jobs by hand.
+fn later(tick: Size, by_hand: [Job]) -> Game {
+  var game = Game()
+  game.run_until(tick)
+  work(edit game, by_hand)
+  game
+}
+
+test "a kept plan's meeting is worked out afresh, and happens just then" {
+  (game, tick, site) = each(
+    (later(21, []), 22, 33),
+    (later(22, []), 790, 33),
+    (later(0, [:build(:bench(22))]), 716, 44),
+    (later(22, [:build(:bench(44))]), 48, 44),
+  )
+
+  :ready(plan) = review(game, pair, fig_tree) else panic("it still works")
+  expect (plan.jobs, plan.tick, plan.site) == (fig_tree, tick, site)
+  var built = copy game
+  work(edit built, fig_tree)
+  built.run_until(tick - 1)
+  expect built.times_met(pair) == 0
+  built.run_until(tick)
+  expect built.times_met(pair) == 1 and built.beat(:widow).place == :landing(site)
+}
+
+fn snag_of(game: Game, jobs: [Job]) -> Snag? {
+  :snagged(listed, snag) = review(game, pair, jobs) else return none
+  expect listed == jobs
+  snag
+}
+
+test "he names the first job that can't be done, and doesn't leave it out" {
+  jobs: List<Job> = [:build(:landing(15)), :build(:bench(33)), :take_down(:bench(44))]
+  expect snag_of(after_jobs_of(1), jobs) == :impossible(:build(:bench(33)))
+  expect snag_of(Game(), jobs) == :impossible(:take_down(:bench(44)))
+}
+
+test "he says how many stones are missing" {
+  expect snag_of(later(0, [:build(:door(:bakery, 31))]), fig_tree) == :short_of(1)
+  expect snag_of(later(0, [:build(:bench(44)), :build(:bench(55))]), fig_tree) == :short_of(2)
+}
+
+test "he says who would lose their round" {
+  expect snag_of(opening_of(3), [:take_down(:flight(6, 15))]) == :cuts_round(:fisherman)
+}
+
+test "he says which strangers would lose their date, even if they're the pair themselves" {
+  expect snag_of(after_jobs_of(3), [:take_down(:bench(44)), :build(:flight(15, 26))])
+    == :parts(Pair { first: :widow, second: :painter })
+  expect snag_of(later(22, [:build(:bench(24))]), fig_tree) == :parts(pair)
+}
+
+test "a sound plan isn't offered if it gives the pair no date" {
+  expect snag_of(Game(), [:build(:landing(15))]) == :no_meeting
+
+  // Friends too: one flight no longer gives Falco his round back.
+  var game = opening_of(3)
+  work(edit game, [:take_down(:flight(6, 15)), :take_down(:flight(15, 24))])
+  expect review(game, Pair { first: :baker, second: :fisherman }, [:build(:flight(6, 15))])
+    is :snagged(_, :no_meeting)
+}
