@@ -1,4 +1,5 @@
 import test_tabs { BrowserTab, css }
+import ./rules/residents { Resident }
 
 // Does a job such as "Build Salt Landing", and picks up its tool first if need be.
 pub fn work(tab: BrowserTab, tool: Str, job: Str) {
@@ -79,4 +80,26 @@ pub fn open_row(tab: BrowserTab, names: Str) {
 pub fn ask_about(tab: BrowserTab, names: Str) {
   open_row(tab, names)
   tab.click("Ask the mason about these two")
+}
+
+pub fn keep_for(tab: BrowserTab, names: Str) {
+  ask_about(tab, names)
+  tab.click("Keep it for later")
+}
+
+pub fn show_kept(tab: BrowserTab, names: Str) {
+  open_row(tab, names)
+  tab.click("Show the kept plan")
+}
+
+// The pairs whose rows say "Plan kept".
+pub fn marked(tab: BrowserTab) -> Text { text_of(tab, ".pair:has(.kept) .names") }
+
+pub fn jobs(tab: BrowserTab) -> List<Text> { tab.texts(css(".answer li")) }
+pub fn promise(tab: BrowserTab) -> Text { text_of(tab, ".answer p:first-of-type") }
+
+pub fn places(tab: BrowserTab) -> List<Text?> {
+  Resident.all[..tab.count(css(".walker"))].map(
+    who => tab.attribute(css(".walker.who-{who.name}"), "transform")
+  )
 }

@@ -3,9 +3,10 @@ import storage
 import extra/undo
 import widgets/toasts
 import ./rules/game { Game, Saved }
+import ./rules/kept { Review }
 import ./rules/mason { Advice, Plan }
 import ./rules/meetings { next_meeting }
-import ./rules/plans
+import ./rules/plans { Job }
 import ./rules/residents { Pair, Resident }
 import ./rules/tools { Tool }
 import ./rules/village { Piece }
@@ -26,6 +27,9 @@ const most_credible_plans = 1 << 50
 // The clock never runs while a tool is in hand.
 type Mode = running | paused | building(tool: Tool)
 
+// The mason has either just been asked, or been shown the plan that was kept.
+pub type Answer = fresh(Advice) | kept(Review)
+
 data Progress { game: Game, plans_shown: Size = 0 }
 
 // When another tab saves, this one stops its own clock and follows that game. Only the area
@@ -41,6 +45,9 @@ pub var current = saved_progress().game
 
 // How many plans the mason showed before the win, whether or not they were built.
 pub var plans_shown: Size = saved_progress().plans_shown
+
+// The jobs that are kept for later. They're outside the game too, where Undo can't bring them back.
+pub var kept_plans = Map<Pair, List<Job>>()
 
 // Someone who comes back to a game finds it paused.
 var mode: Mode = if @latest_save is none { :running } else { :paused }
@@ -69,14 +76,25 @@ pub var open_pair: Pair? = if @current.timetables.size == 2 { first_pair } else 
 var pointed_out: Resident? = none
 
 // What the mason says about the open pair. It's dropped before anything changes the game.
-pub var advice: Advice? = none
-pub live plan: Plan? = if @advice is some(:plan(offered)) { offered } else { none }
+pub var answer: Answer? = none
+
+pub live plan: Plan? = match @answer {
+  some(:fresh(:plan(offered))) | some(:kept(:ready(offered))) => offered
+  else => none
+}
 
 // A plan that's on offer is never stale. Page tests check this after every event.
-tested claim if @advice is some(:plan(offered)) {
+tested claim if @plan is some(offered) {
   @mode == :paused
     and @open_pair is some(pair)
     and mason.checked(@current, pair, offered.jobs) == offered
+}
+
+// Nor is what he says of a kept plan, which is always about the jobs that the open pair has kept.
+tested claim if @answer is some(:kept(said)) {
+  @open_pair is some(pair)
+    and @kept_plans.get(pair) is some(jobs)
+    and kept.review(@current, pair, jobs) == said
 }
 
 // The pairs who have just met for the first time, earliest first. Only the first one is shown.
@@ -171,7 +189,7 @@ fn enter(next: Mode) {
   @mode = next
   @tick_share = 0.0
   @considered = none
-  @advice = none
+  @answer = none
 }
 
 pub fn toggle_clock() {
@@ -227,7 +245,7 @@ pub fn use_tool(piece: Piece) {
 pub fn undo_job() {
   @history.undo(edit @current)
   @considered = none
-  @advice = none
+  @answer = none
   save()
 }
 
@@ -235,11 +253,26 @@ pub fn ask_mason() {
   pair = @open_pair else return
 
   // A second press would only count the same showing twice.
-  if @plan is not none { return }
+  if @answer is some(:fresh(:plan(_))) { return }
   enter(:paused)
   @news = []
-  @advice = mason.advise(@current, pair)
+  @answer = :fresh(mason.advise(@current, pair))
   if @plan is not none and not @current.is_won() { @plans_shown += 1 }
+  save()
+}
+
+pub fn keep_plan() {
+  pair = @open_pair else return
+  if @answer is some(:fresh(:plan(offered))) { @kept_plans[pair] = offered.jobs }
+  @answer = none
+}
+
+pub fn show_kept_plan() {
+  pair = @open_pair else return
+  jobs = @kept_plans.get(pair) else return
+  enter(:paused)
+  @news = []
+  @answer = :kept(kept.review(@current, pair, jobs))
   save()
 }
 
@@ -248,11 +281,17 @@ pub fn build_plan() {
   after = plans.carried_out(@current, offered.jobs) else panic("a stale plan is always dropped")
   @history.record(@current)
   @current = after
-  @advice = none
+  finish_with_plan()
   save()
 }
 
-pub fn decline_plan() { @advice = none }
+pub fn decline_plan() { finish_with_plan() }
+
+// A fresh plan leaves the kept one kept, even if their jobs are the same.
+fn finish_with_plan() {
+  if @answer is some(:kept(_)) and @open_pair is some(pair) { _ = @kept_plans.swap_remove(pair) }
+  @answer = none
+}
 
 // The game as it would be after the job or the plan that's being considered.
 fn sketch() -> Game? {
@@ -264,7 +303,7 @@ fn sketch() -> Game? {
 
 pub fn toggle_pair(pair: Pair) {
   @open_pair = if @open_pair == pair { none } else { pair }
-  @advice = none
+  @answer = none
 }
 
 pub fn point_out(who: Resident?) { @pointed_out = who }
@@ -312,6 +351,7 @@ fn is_credible(saved: Saved) -> Bool {
 fn switch_to(take other: Progress) {
   enter(:paused)
   @plans_shown = other.plans_shown
+  @kept_plans = Map()
   @current = other.game
   @history.clear()
   @open_pair = none

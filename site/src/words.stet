@@ -3,6 +3,7 @@ import ./rules/calendar { Outlook }
 import ./rules/friendship { meetings_for_washing }
 import ./rules/game { day_of }
 import ./rules/hill { landing_name }
+import ./rules/kept { Snag }
 import ./rules/mason { Plan }
 import ./rules/plans { Job }
 import ./rules/residents { Pair, Resident }
@@ -59,6 +60,21 @@ pub fn promise(plan: Plan, stones_left: Int) -> Text {
   stones = if stones_left == 0 { "no stones" } else { stones_left.with_noun("stone", "stones") }
   "They'd meet on {date}, on {landing_name(plan.site)}, with {stones} left."
 }
+
+pub fn snag(found: Snag) -> Text {
+  reason = match found {
+    :impossible(planned) => "“{planned_job(planned)}” can't be done"
+    :short_of(stones) => "you're {stones.with_noun("stone", "stones")} short"
+    :cuts_round(who) => "{who.called} would have no way round"
+    :parts(strangers) => "{names(strangers)} would lose their first meeting"
+    :no_meeting => "it wouldn't bring these two together"
+  }
+
+  "It won't work as things stand: {reason}."
+}
+
+expect snag(:cuts_round(:fisherman))
+  == "It won't work as things stand: Falco would have no way round."
 
 pub fn sent_home(people: [Resident]) -> Text {
   last = people.last() else return "Nobody would be sent home."

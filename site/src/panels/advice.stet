@@ -1,7 +1,7 @@
 // Asks the mason about the pair whose row is open, and gives his answer.
 import ../rules/calendar
 import ../rules/mason { Plan }
-import ../rules/plans
+import ../rules/plans { Job }
 import ../rules/residents { Pair }
 import ../session
 import ../words
@@ -12,17 +12,32 @@ pub view Mason(pair: Pair) {
     Window.scroll_into_view("mason")
   }
 
+  fn show_kept() {
+    session.show_kept_plan()
+    Window.scroll_into_view("mason")
+  }
+
   // The focus falls back to this element when a button that had it goes.
   <section id="mason" class="mason" aria-label="The mason's advice" tabindex="-1">
-    <button class="small" on.click={ask()}>"Ask the mason about these two"</button>
-    <div class="answer" class.given={session.advice is not none} aria-live="polite">
-      match session.advice {
-        some(:plan(plan)) => <Offer plan={plan} pair={pair}/>
-        some(:wait) => {
+    <div class="row">
+      <button class="small" on.click={ask()}>"Ask the mason about these two"</button>
+      if session.kept_plans.has(pair) {
+        <button class="small" on.click={show_kept()}>"Show the kept plan"</button>
+      }
+    </div>
+    <div class="answer" class.given={session.answer is not none} aria-live="polite">
+      match session.answer {
+        some(:fresh(:plan(plan))) | some(:kept(:ready(plan))) => <Offer plan={plan} pair={pair}/>
+        some(:fresh(:wait)) => {
           date = words.when(calendar.outlook(session.current, pair)).lower_ascii()
           <q>"Wait for {date}. I have no small plan that beats it."</q>
         }
-        some(:no_small_plan) => <q>"I have no small plan for these two."</q>
+        some(:fresh(:no_small_plan)) => <q>"I have no small plan for these two."</q>
+        some(:kept(:snagged(jobs, snag))) => {
+          <Jobs jobs={jobs} pair={pair}/>
+          <p class="snag">{words.snag(snag)}</p>
+          <Choices/>
+        }
         none => {}
       }
     </div>
@@ -30,16 +45,33 @@ pub view Mason(pair: Pair) {
 }
 
 view Offer(plan: Plan, pair: Pair) {
-  <h4>"His plan for {words.names(pair)}"</h4>
+  <Jobs jobs={plan.jobs} pair={pair}/>
+  <p>{words.promise(plan, session.shown.stones_left())}</p>
+  <p>{words.sent_home(plans.sent_home(session.current, session.shown))}</p>
+  if session.current.forecast(pair) is some(date) and date <= plan.tick {
+    <p class="snag">"They'd now meet at least as soon without it."</p>
+  }
+  <Choices/>
+}
+
+view Jobs(jobs: List<Job>, pair: Pair) {
+  <h4>
+    "His plan for {words.names(pair)}"
+    if session.answer is some(:kept(_)) { ", as you kept it" }
+  </h4>
   <ol>
-    for at, job in plan.jobs key at {
+    for at, job in jobs key at {
       <li class.taking-down={job is :take_down(_)}>{words.planned_job(job)}</li>
     }
   </ol>
-  <p>{words.promise(plan, session.shown.stones_left())}</p>
-  <p>{words.sent_home(plans.sent_home(session.current, session.shown))}</p>
+}
+
+view Choices() {
   <div class="row">
-    <button class="primary" on.click={session.build_plan()}>"Build it"</button>
+    if session.plan is not none {
+      <button class="primary" on.click={session.build_plan()}>"Build it"</button>
+    }
     <button on.click={session.decline_plan()}>"No thanks"</button>
+    <button on.click={session.keep_plan()}>"Keep it for later"</button>
   </div>
 }

@@ -1,17 +1,9 @@
-import test_tabs { BrowserTab, css, open_blank_tab, open_tab, wait }
-import ../helpers { ask_about, follow_hint, open_row, play_to, text_of, work }
-import ../rules/residents { Resident }
+import test_tabs { css, open_blank_tab, open_tab, wait }
+import ../helpers {
+  ask_about, follow_hint, jobs, open_row, places, play_to, promise, text_of, work,
+}
 
 with test_tabs
-
-fn jobs(tab: BrowserTab) -> List<Text> { tab.texts(css(".answer li")) }
-fn promise(tab: BrowserTab) -> Text { text_of(tab, ".answer p:first-of-type") }
-
-fn places(tab: BrowserTab) -> List<Text?> {
-  Resident.all[..tab.count(css(".walker"))].map(
-    who => tab.attribute(css(".walker.who-{who.name}"), "transform")
-  )
-}
 
 test "a plan can be turned down or built, and then he says to wait" {
   tab = open_tab("/")

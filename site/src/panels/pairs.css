@@ -12,6 +12,7 @@ li:hover, li.open { background: #fbf2dc }
 .summary { display: flex; align-items: center; gap: 0.4rem; margin-bottom: 0.25rem; white-space: nowrap }
 .faces { --portrait: 1.5rem; display: grid; grid-template-columns: 1.2rem auto }
 .names { font-weight: 600 }
+.kept { display: block; width: fit-content; margin: -0.15rem 0 0.3rem 3.1rem; padding: 0 0.4rem; border: 1px dashed #1f6f54; border-radius: 5px; color: #1f6f54; font-size: 0.72rem; font-weight: 600; line-height: 1.3 }
 .when { margin-left: auto; padding: 0.05rem 0.25rem; border-radius: 5px; font-size: 0.8rem; font-variant-numeric: tabular-nums }
 .when.never { color: var(--primary-text); font-weight: 600 }
 .when.is-sooner { background: #1f6f54; color: #fff }

@@ -1,0 +1,261 @@
+// Keeping the mason's plan for later, and bringing it back.
+import test_tabs { BrowserTab, css, open_blank_tab, open_tab, role, wait }
+import ../helpers {
+  ask_about, follow_hint, introduce_everyone, jobs, keep_for, marked, open_row, places, play_to,
+  promise, show_kept, text_of, work,
+}
+
+with test_tabs
+
+const first_pair = "Bruno & Odile"
+const fig_tree = "Build a bench on Fig Tree Landing"
+const first_promise = "They'd meet on day 1, tick 22, on Fig Tree Landing, with 2 stones left."
+
+// Plays on by the hints, once a chapter's jobs are done, and gives the ending's count of plans.
+fn finish_from(tab: BrowserTab, chapter: Int) -> Text {
+  introduce_everyone(tab)
+  for next in chapter + 1..=6 {
+    tab.click(css(".story .primary"))
+    follow_hint(tab, next)
+    introduce_everyone(tab)
+  }
+
+  expect tab.has_text(css(".story"), "It took 38 days.")
+  text_of(tab, ".credit")
+}
+
+test "a kept plan outlasts the clock and the tools, but not starting again" {
+  tab = open_tab("/")
+  expect not tab.is_visible("Show the kept plan") and not tab.is_visible("Plan kept")
+  keep_for(tab, first_pair)
+  tab.click("Play")
+  wait(1100ms)
+  show_kept(tab, first_pair)
+  wait(2s)
+  expect tab.texts(role(:timer)) == ["Day 1 tick 5"] and tab.count(css(".chalk .going-up")) == 1
+  expect jobs(tab) == [fig_tree] and promise(tab) == first_promise
+  tab.click("Bench")
+  expect tab.count(css(".chalk")) == 0 and tab.is_visible("Plan kept")
+  for label in ["Start again", "Clear the hillside"] { tab.click(label) }
+  expect not tab.is_visible("Show the kept plan") and not tab.is_visible("Plan kept")
+}
+
+test "two pairs each keep their own plan, and showing them again isn't counted" {
+  set_time_limit(5m)
+  tab = open_tab("/")
+  play_to(tab, 5)
+  expect tab.texts(role(:timer)) == ["Day 28 tick 6,483"]
+  for names in ["Bruno & Pia", "Ines & Pia"] { keep_for(tab, names) }
+  expect marked(tab) == "Bruno & Pia | Ines & Pia"
+  show_kept(tab, "Bruno & Pia")
+  expect jobs(tab) == ["Build a door from the post office to Salt Landing"]
+  expect promise(tab) == "They'd meet on day 28, tick 6,531, on Halfway Landing, with 1 stone left."
+  show_kept(tab, "Ines & Pia")
+  expect jobs(tab) == [
+    "Build a flight from Penny Landing to Salt Landing",
+    "Build a flight from Salt Landing to Saucer Landing",
+  ]
+  expect promise(tab)
+    == "They'd meet on day 28, tick 6,519, on Saucer Landing, with no stones left."
+  tab.click("No thanks")
+  expect marked(tab) == "Bruno & Pia" and not tab.is_visible("Show the kept plan")
+  follow_hint(tab, 5)
+  expect finish_from(tab, 5) == "He showed you 2 plans."
+}
+
+test "asking afresh counts even while the kept plan is showing, and refusing leaves that kept" {
+  set_time_limit(5m)
+  tab = open_tab("/")
+  keep_for(tab, first_pair)
+  show_kept(tab, first_pair)
+  expect text_of(tab, ".answer h4") == "His plan for Bruno & Odile, as you kept it"
+  for _ in 0..2 { ask_about(tab, first_pair) }
+  expect text_of(tab, ".answer h4") == "His plan for Bruno & Odile"
+  tab.click("No thanks")
+  expect marked(tab) == first_pair
+  show_kept(tab, first_pair)
+  tab.click("Build it")
+  expect finish_from(tab, 1) == "He showed you 2 plans."
+}
+
+test "building a kept plan uses it up, and Undo only takes its jobs back" {
+  tab = open_tab("/")
+  keep_for(tab, first_pair)
+  show_kept(tab, first_pair)
+  tab.click("Build it")
+  expect text_of(tab, ".stones, .when, .kept") == "2 stones | Day 1, tick 22"
+  tab.click("Undo")
+  expect text_of(tab, ".stones, .when, .kept") == "4 stones | Never"
+}
+
+test "keeping another plan replaces the first" {
+  tab = open_tab("/")
+  keep_for(tab, first_pair)
+  tab.click("Play")
+  wait(4700ms)
+  keep_for(tab, first_pair)
+  show_kept(tab, first_pair)
+  expect jobs(tab) == ["Build a bench on Halfway Landing"]
+  tab.click("No thanks")
+  expect marked(tab) == ""
+}
+
+test "whatever else clears the chalk leaves the plan kept" {
+  set_time_limit(120s)
+  tab = open_tab("/")
+  follow_hint(tab, 1)
+  tab.click("Skip to their meeting")
+  work(tab, "Landing", "Build Salt Landing")
+  keep_for(tab, first_pair)
+  show_kept(tab, first_pair)
+  kept_jobs = jobs(tab)
+  expect tab.count(css(".chalk")) == 1
+  match each(
+    "Keep it for later",
+    "Play",
+    "Skip to their meeting",
+    "Bench",
+    "Undo",
+    "Welcome Falco",
+    "close",
+  ) {
+    "close" => tab.click(css(".names"))
+    label => tab.click(label)
+  }
+
+  expect tab.count(css(".chalk")) == 0 and jobs(tab).is_empty() and marked(tab) == first_pair
+  show_kept(tab, first_pair)
+  expect jobs(tab) == kept_jobs
+}
+
+test "showing stops the clock, puts the tool down, closes the greetings, and changes nothing else" {
+  tab = open_tab("/")
+  keep_for(tab, first_pair)
+  work(tab, "Bench", "Build a bench on Halfway Landing")
+  tab.click("Skip to their meeting")
+  expect tab.count(css(".greeting")) == 1
+  tab.click(each("Play", "Bench"))
+  parts = "[role=timer], .stones, .times, .stonework"
+  before = (text_of(tab, parts), places(tab))
+  for label in ["Show the kept plan", "Keep it for later"] {
+    tab.click(label)
+    wait(2s)
+    expect tab.count(css(".greeting, .target")) == 0
+    expect (text_of(tab, parts), places(tab)) == before
+  }
+}
+
+// Asked afresh on tick 23, he'd give a bench on Halfway Landing.
+test "once its meeting has been missed, the same jobs get a new date, which is kept to" {
+  tab = open_tab("/")
+  keep_for(tab, first_pair)
+  tab.click("Play")
+  wait(4700ms)
+  show_kept(tab, first_pair)
+  expect jobs(tab) == [fig_tree] and text_of(tab, ".snag") == ""
+  expect promise(tab) == "They'd meet on day 4, tick 790, on Fig Tree Landing, with 2 stones left."
+  tab.click("Build it")
+  tab.click("Skip to the next introduction")
+  expect text_of(tab, "[role=timer], .times") == "Day 4 tick 790 | ♥ 1"
+}
+
+test "a kept plan that no longer beats their date says so, and can still be built" {
+  (tool, job, date) = each(
+    ("Bench", "Build a bench on Halfway Landing", "Day 1, tick 48"),
+    ("Flight", "Build a flight from Millstone Landing to Swallow Landing", "Day 1, tick 61"),
+  )
+
+  tab = open_tab("/")
+  keep_for(tab, first_pair)
+  tab.click("Play")
+  wait(4500ms)
+  work(tab, tool, job)
+  show_kept(tab, first_pair)
+  expect text_of(tab, ".snag") == "They'd now meet at least as soon without it."
+  tab.click("Build it")
+  expect text_of(tab, ".stones, .when") == "0 stones | {date}"
+}
+
+fn expect_snag(tab: BrowserTab, reason: Str) {
+  expect text_of(tab, ".answer p") == "It won't work as things stand: {reason}."
+  expect not tab.is_visible("Build it") and tab.count(css(".chalk")) == 0
+  expect tab.is_visible("Who meets when")
+}
+
+test "a kept plan that won't work says why, and stays kept until it does" {
+  (tool, job, reason) = each(
+    ("Bench", fig_tree, "“{fig_tree}” can't be done"),
+    ("Door", "Build a door from the bakery to Melon Landing", "you're 1 stone short"),
+    ("Bench", "Build a bench on Lace Landing", "Bruno & Odile would lose their first meeting"),
+  )
+
+  tab = open_tab("/")
+  keep_for(tab, first_pair)
+  tab.click("Play")
+  wait(4500ms)
+  work(tab, tool, job)
+  show_kept(tab, first_pair)
+  expect jobs(tab) == [fig_tree]
+  expect_snag(tab, reason)
+  tab.click("Keep it for later")
+  tab.click("Undo")
+  show_kept(tab, first_pair)
+  expect promise(tab) == "They'd meet on day 4, tick 790, on Fig Tree Landing, with 2 stones left."
+}
+
+test "building a fresh plan leaves the kept one kept, even if their jobs are the same" {
+  tab = open_tab("/")
+  keep_for(tab, first_pair)
+  ask_about(tab, first_pair)
+  tab.click("Build it")
+  show_kept(tab, first_pair)
+  expect_snag(tab, "“{fig_tree}” can't be done")
+  tab.click("No thanks")
+  expect text_of(tab, ".stones, .kept") == "2 stones"
+}
+
+test "a kept plan isn't offered to friends whom it would leave at Never" {
+  set_time_limit(120s)
+  tab = open_tab("/")
+  play_to(tab, 3)
+  work(tab, "Take down", "Take down the flight from Salt Landing to Lace Landing")
+  keep_for(tab, "Bruno & Falco")
+  work(tab, "Take down", "Take down the flight from Sardine Landing to Salt Landing")
+  show_kept(tab, "Bruno & Falco")
+  expect_snag(tab, "it wouldn't bring these two together")
+}
+
+test "a plan can be kept, shown and built by keyboard" {
+  tab = open_tab("/")
+  tab.press_in("Ask the mason about these two", "enter")
+  for _ in 0..3 { tab.press("tab") }
+  expect tab.is_focused("Keep it for later")
+  tab.press("enter")
+  expect marked(tab) == first_pair and tab.is_focused(css(".mason"))
+  for _ in 0..2 { tab.press("tab") }
+  expect tab.is_focused("Show the kept plan")
+  tab.press("space")
+  tab.press("tab")
+  expect tab.is_focused("Build it")
+  tab.press("enter")
+  expect text_of(tab, ".stones, .kept") == "2 stones" and tab.is_focused(css(".mason"))
+}
+
+test "on a phone, taps keep a plan, bring it back in view with its chalk, and build it" {
+  set_time_limit(120s)
+  tab = open_blank_tab()
+  tab.add_touch_screen()
+  tab.resize(360, 740)
+  tab.visit("/")
+  play_to(tab, 2)
+  for label in ["Ask the mason about these two", "Keep it for later", "Show the kept plan"] {
+    tab.tap(label)
+  }
+
+  (hill, answer) = (tab.bounding_box(css(".scene")), tab.bounding_box(css(".answer")))
+  expect hill.y >= 0.0 and hill.y + hill.height <= answer.y and answer.y + answer.height <= 740.0
+  expect not tab.overflows_horizontally(css("html"))
+    and not tab.overflows_horizontally(css(".rows"))
+  tab.tap("Build it")
+  expect text_of(tab, ".stones, .open .when, .kept") == "1 stone | Day 9, tick 2,072"
+}
