@@ -30,7 +30,7 @@ type Mode = running | paused | building(tool: Tool)
 // The mason has either just been asked, or been shown the plan that was kept.
 pub type Answer = fresh(Advice) | kept(Review)
 
-data Progress { game: Game, plans_shown: Size = 0 }
+data Progress { game: Game, plans_shown: Size = 0, kept_plans: Map<Pair, List<Job>> = Map() }
 
 // When another tab saves, this one stops its own clock and follows that game. Only the area
 // `:unsent` outlasts a crash of the browser.
@@ -47,7 +47,7 @@ pub var current = saved_progress().game
 pub var plans_shown: Size = saved_progress().plans_shown
 
 // The jobs that are kept for later. They're outside the game too, where Undo can't bring them back.
-pub var kept_plans = Map<Pair, List<Job>>()
+pub var kept_plans = saved_progress().kept_plans
 
 // Someone who comes back to a game finds it paused.
 var mode: Mode = if @latest_save is none { :running } else { :paused }
@@ -265,6 +265,7 @@ pub fn keep_plan() {
   pair = @open_pair else return
   if @answer is some(:fresh(:plan(offered))) { @kept_plans[pair] = offered.jobs }
   @answer = none
+  save()
 }
 
 pub fn show_kept_plan() {
@@ -285,7 +286,11 @@ pub fn build_plan() {
   save()
 }
 
-pub fn decline_plan() { finish_with_plan() }
+pub fn decline_plan() {
+  was_kept = @answer is some(:kept(_))
+  finish_with_plan()
+  if was_kept { save() }
+}
 
 // A fresh plan leaves the kept one kept, even if their jobs are the same.
 fn finish_with_plan() {
@@ -331,14 +336,23 @@ fn save() {
 
   // Other tabs only hear of a save that differs from the last. With a new serial they hear that
   // this one has taken over, even if it has only picked up a tool.
-  next = Saved { ..@current.saved(), serial: known.serial +% 1, plans_shown: @plans_shown }
+  next = Saved {
+    ..@current.saved(),
+    serial: known.serial +% 1,
+    plans_shown: @plans_shown,
+    kept_plans: @kept_plans,
+  }
+
   @slot.change(newest => if newest == known or newest.beats.is_empty() { newest = copy next })
   if @slot.value != next { switch_to(saved_progress()) }
 }
 
 fn saved_progress() -> Progress {
   if @latest_save is some(saved) and is_credible(saved) and saved.restored() is some(restored) {
-    Progress { game: restored, plans_shown: saved.plans_shown }
+    // An edited save could name a landing that he has no words for.
+    var named = copy saved.kept_plans
+    named.retain((_, jobs) => jobs.all(job => job.is_on_the_hill()))
+    Progress { game: restored, plans_shown: saved.plans_shown, kept_plans: named }
   } else {
     Progress { game: Game() }
   }
@@ -351,7 +365,7 @@ fn is_credible(saved: Saved) -> Bool {
 fn switch_to(take other: Progress) {
   enter(:paused)
   @plans_shown = other.plans_shown
-  @kept_plans = Map()
+  @kept_plans = other.kept_plans
   @current = other.game
   @history.clear()
   @open_pair = none

@@ -1,6 +1,6 @@
 import json
 import test_tabs { BrowserTab, css, open_blank_tab, open_tab, role, wait }
-import ./helpers { ask_about, follow_hint, play_to, text_of, work }
+import ./helpers { ask_about, follow_hint, keep_for, marked, play_to, show_kept, text_of, work }
 
 with test_tabs
 
@@ -232,12 +232,14 @@ test "a game that an earlier version saved is carried on" {
   expect text_of(tab, "[role=timer], .times, .when") == "Day 1 tick 22 | ♥ 1 | Day 4, tick 793"
   tab.click("Welcome Falco")
   tab.reload()
-  expect tab.count(css(".neighbor")) == 3 and plans_saved(tab) == 0
+  expect tab.count(css(".neighbor")) == 3 and plans_saved(tab) == 0 and marked(tab) == ""
 }
 
-fn plans_saved(tab: BrowserTab) -> Int {
-  json.decode<Saved>(tab.stored(:unsent, "village") else panic("nothing was saved")).plans_shown
+fn last_save(tab: BrowserTab) -> Saved {
+  json.decode<Saved>(tab.stored(:unsent, "village") else panic("nothing was saved"))
 }
+
+fn plans_saved(tab: BrowserTab) -> Int { last_save(tab).plans_shown }
 
 test "each showing of a plan counts once, and only starting again lowers the count" {
   tab = open_tab("/")
@@ -268,4 +270,52 @@ test "a plan isn't built in a game that has moved on unheard" {
   tab.click("Build it")
   expect tab.stored(:unsent, "village") == newer
   expect text_of(tab, ".stones") == "8 stones" and tab.is_disabled("Undo")
+}
+
+test "keeping a plan and showing it change nothing else in the save" {
+  tab = open_tab("/")
+  follow_hint(tab, 1)
+  tab.click("Skip to their meeting")
+  ask_about(tab, "Bruno & Odile")
+  before = last_save(tab)
+  for label in ["Keep it for later", "Show the kept plan", "Keep it for later"] {
+    tab.click(label)
+    after = last_save(tab)
+    expect after.kept_plans.get(first_pair) == [:take_down(:bench(33)), :build(:bench(44))]
+    expect Saved { ..after, serial: before.serial, kept_plans: Map() } == before
+  }
+}
+
+test "a kept plan that's thrown away is gone from every tab, and for good" {
+  (first, second) = (open_tab("/"), open_tab("/"))
+  keep_for(first, "Bruno & Odile")
+  show_kept(second, "Bruno & Odile")
+  show_kept(first, "Bruno & Odile")
+  expect first.is_visible("Build it") and not second.is_visible("Build it")
+  labels: List<Text> = each(["No thanks"], ["Start again", "Clear the hillside"])
+  for label in labels { first.click(label) }
+  first.reload()
+  expect marked(first) == "" and marked(second) == ""
+}
+
+test "a kept plan isn't shown, built, kept or thrown away in a game that has moved on unheard" {
+  tab = open_tab("/")
+  keep_for(tab, "Bruno & Odile")
+  show_kept(tab, "Bruno & Odile")
+  miss_a_save(tab)
+  newer = tab.stored(:unsent, "village")
+  tab.click(each("Show the kept plan", "Build it", "Keep it for later", "No thanks"))
+  expect tab.stored(:unsent, "village") == newer
+  expect text_of(tab, ".stones, .kept, .answer") == "8 stones"
+}
+
+test "a save from before plans could be kept has none, and a kept plan that's off the hill is left out" {
+  (part, edited) = each((`"kept_plans"`, `"unknown"`), (`"bench":33`, `"bench":34`))
+  tab = open_tab("/")
+  keep_for(tab, "Bruno & Odile")
+  work(tab, "Landing", "Build Salt Landing")
+  saved = tab.stored(:unsent, "village") else panic("nothing was saved")
+  tab.store(:unsent, "village", saved.replace(part, edited), is_heard: false)
+  tab.reload()
+  expect text_of(tab, ".stones, .kept") == "3 stones"
 }

@@ -24,6 +24,40 @@ fn finish_from(tab: BrowserTab, chapter: Int) -> Text {
   text_of(tab, ".credit")
 }
 
+test "a kept plan outlasts a reload, and is counted once" {
+  set_time_limit(5m)
+  tab = open_tab("/")
+  keep_for(tab, first_pair)
+  expect tab.count(css(".chalk")) == 0
+  expect text_of(tab, ".stones, .when, .kept") == "4 stones | Never | Plan kept"
+  tab.reload()
+  show_kept(tab, first_pair)
+  expect jobs(tab) == [fig_tree] and promise(tab) == first_promise
+  tab.click("Build it")
+  expect marked(tab) == ""
+  expect finish_from(tab, 1) == "He showed you 1 plan."
+}
+
+test "a second tab has the kept plan too, and uses it up for both" {
+  set_time_limit(5m)
+  first = open_tab("/")
+  play_to(first, 6)
+  expect first.texts(role(:timer)) == ["Day 32 tick 7,669"]
+  keep_for(first, "Pia & Emil")
+  work(first, "Landing", "Build Lemon Landing")
+  first.click("Undo")
+  second = open_tab("/")
+  show_kept(second, "Pia & Emil")
+  expect marked(first) == "Pia & Emil"
+  expect jobs(second) == ["Build a flight from Salt Landing to Saucer Landing"]
+  expect promise(second)
+    == "They'd meet on day 34, tick 8,017, on Spyglass Landing, with 3 stones left."
+  second.click("Build it")
+  second.click("Undo")
+  expect text_of(second, ".stones, .open .when") == "5 stones | Day 53, tick 12,646"
+  expect marked(first) == "" and marked(second) == ""
+}
+
 test "a kept plan outlasts the clock and the tools, but not starting again" {
   tab = open_tab("/")
   expect not tab.is_visible("Show the kept plan") and not tab.is_visible("Plan kept")
@@ -118,8 +152,12 @@ test "whatever else clears the chalk leaves the plan kept" {
     "Undo",
     "Welcome Falco",
     "close",
+    "reload",
+    "other tab",
   ) {
     "close" => tab.click(css(".names"))
+    "reload" => tab.reload()
+    "other tab" => open_tab("/").press("4")
     label => tab.click(label)
   }
 

@@ -2,6 +2,7 @@
 import json { Json }
 import ./hill { Site }
 import ./meetings { meet_at, next_meeting }
+import ./plans { Job }
 import ./residents { Pair, Resident }
 import ./rounds
 import ./timetable { Beat, Timetable }
@@ -291,8 +292,9 @@ pub data Saved {
   last_introduction: Size = 0,
   // This tells one save from the next, and is no part of the game.
   serial: u32 = 0,
-  // The session keeps this count outside the game too, where Undo can't lower it.
+  // The session keeps these outside the game too, where Undo can't change them.
   plans_shown: Size = 0,
+  kept_plans: Map<Pair, List<Job>> = Map(),
 }
 
 pub Saved is Json

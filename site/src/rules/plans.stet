@@ -3,10 +3,16 @@ import ./game { Game, allowance }
 import ./meetings { next_meeting }
 import ./residents { Pair, Resident }
 import ./rounds
-import ./village { Piece, Village }
+import ./village { Piece, Village, all_pieces }
 import ./walking { has_round, resumed }
 
 pub type Job = build(piece: Piece) | take_down(piece: Piece)
+
+pub fn Job.is_on_the_hill(self) -> Bool {
+  match self {
+    :build(piece) | :take_down(piece) => all_pieces.has(piece)
+  }
+}
 
 // Returns the village after this job, or none if no tool could do it.
 pub fn Job.applied(self, village: Village) -> Village? {
