@@ -35,6 +35,11 @@ pub view Help(on.close) {
         "many he showed you."
       </li>
       <li>
+        <strong>"Keep a plan for later. "</strong>
+        "Each pair's row can keep one, and showing it again isn't counted. He checks it against the "
+        "village as it is then, so its date may have moved, or it may no longer work."
+      </li>
+      <li>
         <strong>"You can always change your mind. "</strong>
         "Taking a thing down returns its stones. Anyone who is left with no way on, or with a "
         "gap in their round, starts again from home."

@@ -297,3 +297,9 @@ test "on a phone, taps keep a plan, bring it back in view with its chalk, and bu
   tab.tap("Build it")
   expect text_of(tab, ".stones, .open .when, .kept") == "1 stone | Day 9, tick 2,072"
 }
+
+test "How to play mentions it" {
+  tab = open_tab("/")
+  tab.click("How to play")
+  expect tab.has_text(css("dialog"), "Keep a plan for later.")
+}
