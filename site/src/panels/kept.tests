@@ -298,6 +298,16 @@ test "on a phone, taps keep a plan, bring it back in view with its chalk, and bu
   expect text_of(tab, ".stones, .open .when, .kept") == "1 stone | Day 9, tick 2,072"
 }
 
+test "clicking at random with plans kept breaks nothing" {
+  set_time_limit(120s)
+  tab = open_tab("/")
+  tab.set_frame_rate(4)
+  play_to(tab, 2)
+  for names in [first_pair, "Bruno & Falco", "Odile & Falco"] { keep_for(tab, names) }
+  show_kept(tab, "Odile & Falco")
+  tab.run_random_steps(80)
+}
+
 test "How to play mentions it" {
   tab = open_tab("/")
   tab.click("How to play")

@@ -1,4 +1,5 @@
 import ./hinted { after_jobs_of, opening_of, work }
+import ./village { all_pieces }
 
 const pair = Pair { first: :baker, second: :widow }
 const fig_tree: List<Job> = [:build(:bench(33))]
@@ -64,4 +65,43 @@ test "a sound plan isn't offered if it gives the pair no date" {
   work(edit game, [:take_down(:flight(6, 15)), :take_down(:flight(15, 24))])
   expect review(game, Pair { first: :baker, second: :fisherman }, [:build(:flight(6, 15))])
     is :snagged(_, :no_meeting)
+}
+
+type Chapter = Int where 1 <= it <= 6
+
+// Each pick chooses one of the jobs that could be done in its turn. Stones aren't counted.
+fn picked(village: Village, picks: [u8]) -> List<Job> {
+  var standing = copy village, jobs = List<Job>()
+  for pick in picks {
+    possible = standing.built.map(piece => Job.take_down(piece))
+      + all_pieces.filter(piece => standing.has_room_for(piece)).map(piece => Job.build(piece))
+    job = possible[Int(pick) % possible.size]
+    standing = job.applied(standing) else panic("it was possible")
+    jobs.push(job)
+  }
+
+  jobs
+}
+
+test "whatever has happened since, he has an answer, and the clock bears out any date in it" (
+  chapter: Chapter,
+  kept_picks: [u8; 2],
+  later_pick: u8,
+  ticks: u8,
+  row: u8,
+) {
+  set_time_limit(5m)
+  var game = opening_of(chapter)
+  jobs = picked(game.village, kept_picks)
+  _ = game.rebuild(finished(game.village, picked(game.village, [later_pick])) else panic("it can"))
+  game.run_until(game.tick + ticks)
+  chosen = game.pairs()[Int(row) % game.pairs().size]
+  :ready(plan) = review(game, chosen, jobs) else return
+  times = game.times_met(chosen)
+  game = carried_out(game, jobs) else panic("the plan can't be built")
+  game.run_until(plan.tick - 1)
+  expect game.times_met(chosen) == times
+  game.run_until(plan.tick)
+  expect game.times_met(chosen) == times + 1
+  expect game.beat(chosen.second).place == :landing(plan.site)
 }
