@@ -122,10 +122,14 @@ These hold where the calls that they speak of return. That they do, without a pa
 - **The story.** A welcome brings one newcomer just when everyone here has met and a home is left.
   The game is won just when all 21 pairs have met. The score moves to each first meeting, and at no
   other time.
-- **The mason.** Each plan that he gives can be built, is sound, and beats any date that the pair had.
+- **The mason.** Each plan that he gives afresh can be built, is sound, and beats any date that the pair had.
   Once it's built, they next meet on the tick and the landing that he named. He only says to wait if
   they have a date, and only tells friends that he has no small plan. No sound plan on his list of
   small ones is sooner than the one he gives, and a longer plan has no idle job.
+- **Looking over a kept plan.** In any game, he answers with just the jobs that he's handed. He offers
+  them just when they're sound and give the pair a date, and once they're built, the pair next meets on
+  the tick and the landing that he now names. Otherwise the reason that he gives is true, though which
+  job he says can't be done is only tested. So is handing him the right jobs.
 - **Building a plan.** It's checked against the game as it is then, and refused just when a job can't
   be done or it isn't sound. It takes no time and changes no friendship, and only the finished village
   sends anyone home.
@@ -138,9 +142,11 @@ These hold where the calls that they speak of return. That they do, without a pa
 
 - The session, which joins those rules to the page: which job a click does, when the clock runs,
   when a game is saved, its trip through JSON and the browser's storage, and following another tab.
-- That Undo never takes back a tick, a newcomer or a meeting, and that a plan on offer is never
-  stale. Those are `tested claim`s, which the page tests check after every event. The built page
-  doesn't check them.
+- That Undo never takes back a tick, a newcomer or a meeting, that a plan on offer is never stale,
+  and that a kept plan on show is the open pair's. Those are `tested claim`s, which the page tests
+  check after every event. The built page doesn't check them.
+- Which jobs are kept for which pair, when they're used up or thrown away, that they're saved, and that
+  keeping or showing them leaves the game and the count alone.
 - That the mason's list has every plan of one or two jobs, and how he settles ties. A slow model tries
   every job or two with the player's tools, on generated games.
 - That he always has a longer plan. He cuts it down from a blueprint, which is checked on every call.
@@ -152,8 +158,8 @@ These hold where the calls that they speak of return. That they do, without a pa
 - The tables of flights, paces, errands and stones, which the proofs take as given, and that the
   hints win the game.
 - That a save whose figures don't add up, or whose tick or count of plans is past 2⁵⁰, gives a new
-  game. In any other, a piece that can't stand is left out, a walker with no way on goes home, and the
-  rest is believed.
+  game. In any other, a piece that can't stand is left out, and so is a kept plan with a piece that
+  the hill has no place for. A walker with no way on goes home, and the rest is believed.
 - That a crash of the browser keeps the save. The page test only imitates one.
 - All that the page shows. Page tests read back the calendar's dates and marks, the lengths of
   rounds, the routes, the walkers' positions, the stones, the baskets, the washing and the chalk.
@@ -165,6 +171,7 @@ These hold where the calls that they speak of return. That they do, without a pa
 | rules/ | The hill, routes, timetables, forecasts and the game, with no vars or views |
 | rules/walking.stet, rules/promises.stet | The rules that timetables obey, and what follows from them. Their lemmas are in rules/proofs/ |
 | rules/plans.stet, rules/mason.stet, rules/blueprint.stet | What makes a plan sound, the search for one, and the village that the search falls back on |
+| rules/kept.stet | What a kept plan comes to in the game as it is now, or what's in its way |
 | session.stet | The page's state, and all that changes it |
 | picture/ | The SVG village |
 | panels/ | The calendar, the tools, the clock, the story, the greetings and the mason's answer |
