@@ -100,63 +100,63 @@ These must always hold:
 
 ## What's proved
 
-These hold where the calls that they speak of return. That they do, without a panic, is only tested.
+The proofs are about the rules, and not the page that uses them. They don't rule out a crash or a hang.
 
-- **Forecasts.** The predicted tick is a meeting, there's none sooner, and "Never" means never.
-  When the clock runs, a pair's count of meetings first goes up on that tick, and it goes up by one
-  for each meeting. That covers every pair of residents, and each is listed once. Neither the clock
-  nor a newcomer changes anyone's timetable.
+- **Forecasts.** If nothing is rebuilt, a pair next meets on the predicted tick, and "Never" means
+  never. The clock counts each meeting once, for every pair of residents. Neither the clock nor a
+  newcomer changes anyone's timetable.
 - **Meetings.** Two people meet just when both are on the same landing and one has just arrived. The
-  calendar finds that landing, every meeting in the next two days, and the nearest introduction.
-- **Walking.** In every game, on every tick to come, each timetable obeys the rules in
-  rules/walking.stet for the village as it stands: the errands come in order, each stay is as long
-  as rule 1 says, and only someone whose round is impossible stays at home. So nobody is on a flight
-  or a landing that isn't there, nobody jumps, and a flight takes its steps times the walker's pace.
-- **Routes.** From one call to the next, no walk on the standing stairs, between any doors, has fewer
-  steps than the one taken. After a rebuilding, that holds from the next landing on. The route
-  depends only on which flights and doors stand, even in a tie.
-- **Building.** A piece can be added just when its place on the hill is free and its landings stand.
-  Taking one down removes it and what stood on it, and nothing else. The game takes the new village
-  just when there are the stones for it, so none are ever owed, and a refusal changes nothing.
-  Building takes no time, changes no friendship, and moves only those whom rule 5 sends home.
-- **The story.** A welcome brings one newcomer just when everyone here has met and a home is left.
-  The game is won just when all 21 pairs have met. The score moves to each first meeting, and at no
-  other time.
-- **The mason.** Each plan that he gives afresh can be built, is sound, and beats any date that the pair had.
-  Once it's built, they next meet on the tick and the landing that he named. He only says to wait if
-  they have a date, and only tells friends that he has no small plan. No sound plan on his list of
-  small ones is sooner than the one he gives, and a longer plan has no idle job.
-- **Looking over a kept plan.** In any game, he answers with just the jobs that he's handed. He offers
-  them just when they're sound and give the pair a date, and once they're built, the pair next meets on
-  the tick and the landing that he now names. Otherwise the reason that he gives is true, though which
-  job he says can't be done is only tested. So is handing him the right jobs.
-- **Building a plan.** It's checked against the game as it is then, and refused just when a job can't
-  be done or it isn't sound. It takes no time and changes no friendship, and only the finished village
-  sends anyone home.
-- **Restoring.** Any game can be restored from its own saved record. It has the same tick, village
-  and friendships, and everyone is in the same place on every tick to come. No save, however it's
-  been edited, gives a game with a last introduction in the future, or more meetings of a pair than
-  ticks.
+  calendar finds that landing, every meeting in the next two days, and the next introduction.
+- **Walking.** Everyone does their errands in order, and spends as long in each place as rule 1 says.
+  Nobody jumps, or is on a flight or a landing that isn't there. Only someone whose round is impossible
+  stays at home.
+- **Routes.** Between two buildings, everyone takes the fewest steps that the stairs and doors allow.
+  After a rebuilding, that holds from their next landing on. Even in a tie, the route depends only on
+  which flights and doors stand.
+- **Building.** A piece can be added just when its place is free and its landings stand. Taking one
+  down removes it and what stood on it, and nothing else. Such a job is refused just when stones are
+  short, and then nothing changes, so none are ever owed. Building takes no time, changes no
+  friendship, and moves only those whom rule 5 sends home.
+- **The story.** One newcomer can be welcomed just when everyone here has met and a home is left. The
+  game is won just when all 21 pairs have met. The ending's time is that of the last first meeting.
+- **The mason.** Every fresh plan is checked before he gives it. It can be built, is sound, and beats
+  any date that the pair had. Build it and nothing more, and they next meet on the tick and the landing
+  that he named. He never tells a pair at Never to wait, or tells strangers that he has no small plan.
+  Of the sound small plans that he finds to beat their date, he gives the soonest. He cuts a longer plan
+  down until no cut that he tries works.
+- **Kept plans.** He never changes the jobs that he's handed. He offers to build them just when they're
+  sound and give the pair a date, and that date and landing hold as a fresh plan's do. Otherwise the
+  reason that he gives is true, though which job he says can't be done is only tested.
+- **Building a plan.** It's refused just when a job can't be done or it isn't sound. It takes no time
+  and changes no friendship, and only the finished village sends anyone home.
+- **Restoring.** A game that's restored from its save has the same tick, village and friendships, and
+  everyone is in the same place on every tick to come. No save, however it's edited, gives a game with
+  an introduction in the future, or with more meetings of a pair than ticks.
+
+All that's said here of plans takes one step on trust: working through a plan's list of jobs. That it
+does just those jobs, in order, and stops only at one that no tool could do, is only tested.
 
 ## What's only tested
 
-- The session, which joins those rules to the page: which job a click does, when the clock runs,
-  when a game is saved, its trip through JSON and the browser's storage, and following another tab.
+- The session, which joins those rules to the page: which job a click does, which game a plan is checked
+  against, when the clock runs, when a game is saved, its trip through JSON and the browser's storage,
+  and following another tab.
 - That Undo never takes back a tick, a newcomer or a meeting, that a plan on offer is never stale,
   and that a kept plan on show is the open pair's. Those are `tested claim`s, which the page tests
   check after every event. The built page doesn't check them.
 - Which jobs are kept for which pair, when they're used up or thrown away, that they're saved, and that
   keeping or showing them leaves the game and the count alone.
-- That the mason's list has every plan of one or two jobs, and how he settles ties. A slow model tries
-  every job or two with the player's tools, on generated games.
+- That the mason finds every plan of one or two jobs that beats the pair's date, and how he settles
+  ties. A slow model tries every job or two with the player's tools, on generated games.
+- That the cuts he tries in a longer plan leave out each job in turn, so that it has no idle job.
 - That he always has a longer plan. He cuts it down from a blueprint, which is checked on every call.
   There's one for each number of residents, and a test tries each pair in it at every stagger of their
   rounds, and finds that they meet.
 - That asking leaves the game alone, the count of plans, the names of those who'd be sent home, and
   the order of greetings.
 - Which route wins a tie, and which reason is given for "Never".
-- The tables of flights, paces, errands and stones, which the proofs take as given, and that the
-  hints win the game.
+- The tables of flights, old stairs, doors, paces, errands and stones, which the proofs take as given,
+  and that the hints win the game.
 - That a save whose figures don't add up, or whose tick or count of plans is past 2⁵⁰, gives a new
   game. In any other, a piece that can't stand is left out, and so is a kept plan with a piece that
   the hill has no place for. A walker with no way on goes home, and the rest is believed.
