@@ -1,4 +1,5 @@
-import test_tabs { BrowserTab, css }
+import test_tabs { BrowserTab, css, open_blank_tab }
+import ./picture/geometry { Point }
 import ./rules/residents { Resident }
 
 // Does a job such as "Build Salt Landing", and picks up its tool first if need be.
@@ -102,4 +103,19 @@ pub fn places(tab: BrowserTab) -> List<Text?> {
   Resident.all[..tab.count(css(".walker"))].map(
     who => tab.attribute(css(".walker.who-{who.name}"), "transform")
   )
+}
+
+pub fn open_phone() -> BrowserTab {
+  tab = open_blank_tab()
+  tab.add_touch_screen()
+  tab.resize(390, 750)
+  tab.visit("/")
+  tab
+}
+
+// Taps a point of the window, whatever is there.
+pub fn tap_at(tab: BrowserTab, spot: Point) {
+  page = tab.bounding_box(css("main"))
+  tab.finger_down(css("main"), spot.x - page.x, spot.y - page.y)
+  tab.finger_up()
 }
