@@ -119,3 +119,10 @@ pub fn tap_at(tab: BrowserTab, spot: Point) {
   tab.finger_down(css("main"), spot.x - page.x, spot.y - page.y)
   tab.finger_up()
 }
+
+pub fn click_at(tab: BrowserTab, spot: Point) {
+  page = tab.bounding_box(css("main"))
+  tab.point_at(css("main"), spot.x - page.x, spot.y - page.y)
+  tab.pointer_down()
+  tab.pointer_up()
+}
