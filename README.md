@@ -36,6 +36,10 @@ It's written in Stet, whose pages are experimental. It has only been tried in Ch
   stops the clock and puts down any tool, as asking does. **Build it** uses that plan up, even if you
   then Undo, and **No thanks** throws it away. Whatever else clears the chalk leaves it kept, and so
   does building or refusing a fresh plan. Kept plans are saved, and starting again clears them.
+- His answer may scroll other buttons under your finger. So for a second and a half after you click or
+  tap **Ask the mason about these two** or **Show the kept plan**, another click or tap on that spot
+  (within 24 pixels) won't build, refuse or keep a plan, or skip. A press elsewhere works at once, and
+  so does the keyboard.
 - The ending says how many plans he showed before the win, built or not. The count is saved, and Undo
   doesn't lower it. New games and older saves begin at none. Showing a kept plan doesn't count, and nor
   does asking again while a fresh plan is showing. Asking while a kept one is showing does.
@@ -100,7 +104,8 @@ These must always hold:
 
 ## What's proved
 
-The proofs are about the rules, and not the page that uses them. They don't rule out a crash or a hang.
+All but the last of these are about the rules, and not the page that uses them. They don't rule out a
+crash or a hang.
 
 - **Forecasts.** If nothing is rebuilt, a pair next meets on the predicted tick, and "Never" means
   never. The clock counts each meeting once, for every pair of residents. Neither the clock nor a
@@ -132,6 +137,8 @@ The proofs are about the rules, and not the page that uses them. They don't rule
 - **Restoring.** A game that's restored from its save has the same tick, village and friendships, and
   everyone is in the same place on every tick to come. No save, however it's edited, gives a game with
   an introduction in the future, or with more meetings of a pair than ticks.
+- **Second presses.** No button builds, refuses or keeps a plan unless its press has passed the check
+  for a stray second one. What that check lets through, and that the skips use it, are only tested.
 
 All that's said here of plans takes one step on trust: working through a plan's list of jobs. That it
 does just those jobs, in order, and stops only at one that no tool could do, is only tested.
@@ -173,6 +180,7 @@ does just those jobs, in order, and stops only at one that no tool could do, is 
 | rules/plans.stet, rules/mason.stet, rules/blueprint.stet | What makes a plan sound, the search for one, and the village that the search falls back on |
 | rules/kept.stet | What a kept plan comes to in the game as it is now, or what's in its way |
 | session.stet | The page's state, and all that changes it |
+| presses.stet | Which clicks and taps only repeat the one before |
 | picture/ | The SVG village |
 | panels/ | The calendar, the tools, the clock, the story, the greetings and the mason's answer |
 | chapters.stet, words.stet | The story's text, and the sentences that describe the game |

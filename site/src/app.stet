@@ -10,7 +10,13 @@ import ./panels/pairs { Calendar }
 import ./panels/story { Story }
 import ./panels/toolbox { Toolbox }
 import ./picture/scene { Scene }
+import ./presses
 import ./session
+
+// Whichever button it lands on, a stray second press never builds, refuses or keeps a plan.
+claim before session.build_plan() { presses.is_meant returned true }
+claim before session.decline_plan() { presses.is_meant returned true }
+claim before session.keep_plan() { presses.is_meant returned true }
 
 view Page() {
   <main class="light" on.keydown={keys.press(event)}>

@@ -1,4 +1,5 @@
 // Asks the mason about the pair whose row is open, and gives his answer.
+import ../presses
 import ../rules/calendar
 import ../rules/mason { Plan }
 import ../rules/plans { Job }
@@ -7,12 +8,14 @@ import ../session
 import ../words
 
 pub view Mason(pair: Pair) {
-  fn ask() {
+  fn ask(click: PointerEvent) {
+    presses.note_asking(click)
     session.ask_mason()
     Window.scroll_into_view("mason")
   }
 
-  fn show_kept() {
+  fn show_kept(click: PointerEvent) {
+    presses.note_asking(click)
     session.show_kept_plan()
     Window.scroll_into_view("mason")
   }
@@ -20,9 +23,9 @@ pub view Mason(pair: Pair) {
   // The focus falls back to this element when a button that had it goes.
   <section id="mason" class="mason" aria-label="The mason's advice" tabindex="-1">
     <div class="row">
-      <button class="small" on.click={ask()}>"Ask the mason about these two"</button>
+      <button class="small" on.click={ask(event)}>"Ask the mason about these two"</button>
       if session.kept_plans.has(pair) {
-        <button class="small" on.click={show_kept()}>"Show the kept plan"</button>
+        <button class="small" on.click={show_kept(event)}>"Show the kept plan"</button>
       }
     </div>
     <div class="answer" class.given={session.answer is not none} aria-live="polite">
@@ -69,9 +72,15 @@ view Jobs(jobs: List<Job>, pair: Pair) {
 view Choices() {
   <div class="row">
     if session.plan is not none {
-      <button class="primary" on.click={session.build_plan()}>"Build it"</button>
+      <button class="primary" on.click={if presses.is_meant(event) { session.build_plan() }}>
+        "Build it"
+      </button>
     }
-    <button on.click={session.decline_plan()}>"No thanks"</button>
-    <button on.click={session.keep_plan()}>"Keep it for later"</button>
+    <button on.click={if presses.is_meant(event) { session.decline_plan() }}>
+      "No thanks"
+    </button>
+    <button on.click={if presses.is_meant(event) { session.keep_plan() }}>
+      "Keep it for later"
+    </button>
   </div>
 }

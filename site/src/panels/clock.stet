@@ -1,5 +1,6 @@
 // The clock, and the buttons that run it.
 import icons { Icon }
+import ../presses
 import ../rules/calendar
 import ../rules/game { day_of }
 import ../session
@@ -23,7 +24,7 @@ pub view Controls() {
       class="skip"
       class.primary={@introduction is not none}
       disabled={@introduction is none}
-      on.click={session.skip_to(@introduction)}
+      on.click={if presses.is_meant(event) { session.skip_to(@introduction) }}
     >
       <Icon name={icons.skip_forward}/>"Skip to the next introduction"
     </button>

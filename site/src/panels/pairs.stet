@@ -1,5 +1,6 @@
 // The strip calendar, which has a row for each pair.
 import ../picture/people { Portrait }
+import ../presses
 import ../rules/calendar { Outlook }
 import ../rules/hill
 import ../rules/residents { Pair }
@@ -107,7 +108,10 @@ view Skip(pair: Pair) {
     </p>
   }
   if session.plan is none or session.current.forecast(pair) is not none {
-    <button class="small" on.click={session.skip_to(session.current.forecast(pair))}>
+    <button
+      class="small"
+      on.click={if presses.is_meant(event) { session.skip_to(session.current.forecast(pair)) }}
+    >
       "Skip to their meeting"
     </button>
   }
