@@ -50,7 +50,8 @@ It's written in Stet, whose pages are experimental. It has only been tried in Ch
 - Point at someone under **Daily rounds**, or tab to them, to see their route by itself.
 - **Play** runs the clock, and **Skip** runs it up to a meeting. It waits while you hold a tool,
   and stops when a dialog opens.
-- Two meetings hang flower baskets between two homes, and five hang a washing line.
+- Two meetings hang flower baskets between two homes, and five hang a washing line. Whatever is built,
+  at least half of each pair's washing shows, and it hides no name, count of steps or basket.
 - Stones are limited, but **Take down** returns all of them. **Undo** takes back up to 50 jobs,
   until the clock moves, a newcomer arrives, the page is reloaded or another tab is played in.
 - The game is saved in the browser after each move of yours, at each meeting, and every 20 ticks. So
@@ -170,6 +171,8 @@ does just those jobs, in order, and stops only at one that no tool could do, is 
 - That a crash of the browser keeps the save. The page test only imitates one.
 - All that the page shows. Page tests read back the calendar's dates and marks, the lengths of
   rounds, the routes, the walkers' positions, the stones, the baskets, the washing and the chalk.
+- That washing can be seen. test/washing.mjs counts its pixels in Chromium, for all 21 pairs with every
+  piece built. It leaves out passing people and drawn routes.
 
 ## The code
 

@@ -1,5 +1,5 @@
 // Draws the flower baskets and washing lines that hang between the homes of friends.
-import ../rules/friendship
+import ../rules/friendship { Friendship }
 import ../rules/hill
 import ../rules/residents { Pair, Resident }
 import ../session
@@ -7,10 +7,16 @@ import ../words
 import ./geometry { Point, site_point }
 
 pub view Garlands() {
+  live friends = session.pairs.filter(pair => stage_of(pair) is :baskets | :washing)
+
+  // The baskets come last, so that nobody's washing hides one.
   <g class="garlands" class.faint={session.tool is not none}>
-    for pair in session.pairs key words.names(pair) { <Garland pair={pair}/> }
+    for pair in @friends key words.names(pair) { <Garland pair={pair}/> }
+    for pair in @friends key words.names(pair) { <Baskets pair={pair}/> }
   </g>
 }
+
+fn stage_of(pair: Pair) -> Friendship { friendship.after(session.current.times_met(pair)) }
 
 // A rope is a curve between two homes, which is drawn toward `pull`.
 data Rope { from: Point, pull: Point, to: Point }
@@ -18,6 +24,8 @@ data Rope { from: Point, pull: Point, to: Point }
 fn Rope.at(self, share: F64) -> Point {
   @from.toward(@pull, share).toward(@pull.toward(@to, share), share)
 }
+
+fn Rope.outline(self) -> Text { "M {@from.text()} Q {@pull.text()} {@to.text()}" }
 
 fn rope_between(pair: Pair) -> Rope {
   (one, other) = (pair.first.home.front, pair.second.home.front)
@@ -29,26 +37,65 @@ fn rope_between(pair: Pair) -> Rope {
   Rope { from, pull: from.toward(to, 0.5).moved(swing, sag), to }
 }
 
+// Odile and Pia's rope runs behind stairs and side doors all the way, so their washing has a second
+// one, which swings out to the other side.
+fn washing_line(pair: Pair) -> Rope {
+  rope = rope_between(pair)
+  has_own_line = pair == Pair { first: :widow, second: :postwoman }
+  if has_own_line { Rope { ..rope, pull: rope.pull.moved(300.0, 0.0) } } else { rope }
+}
+
+// How far along its line the middle of a pair's washing hangs. Each is a stretch that's clear of
+// the buildings, of all that can be built and of other washing, which test/washing.mjs checks.
+table clear_stretch(first: Resident, second: Resident) -> F64 {
+  :baker      | :fisherman  => 0.68
+  :baker      | :painter    => 0.29
+  :baker      | :postwoman  => 0.59
+  :baker      | :captain    => 0.31
+  :widow      | :fisherman  => 0.53
+  :widow      | :schoolgirl => 0.67
+  :widow      | :postwoman  => 0.66
+  :widow      | :captain    => 0.6
+  :fisherman  | :painter    => 0.31
+  :fisherman  | :captain    => 0.6
+  :painter    | :schoolgirl => 0.55
+  :painter    | :postwoman  => 0.39
+  :painter    | :captain    => 0.11
+  :schoolgirl | :captain    => 0.72
+  _           | _           => 0.5
+}
+
 view Garland(pair: Pair) {
-  live stage = friendship.after(session.current.times_met(pair))
   live rope = rope_between(pair)
 
-  // The washing is pegged at the same spacing, however long the rope is.
-  live peg_gap = 19.0 / (@rope.to.x - @rope.from.x).hypot(@rope.to.y - @rope.from.y)
-
-  if @stage is :strangers | :acquainted { return }
   <g class="garland" data-pair={words.names(pair)}>
-    <path class="rope" d="M {@rope.from.text()} Q {@rope.pull.text()} {@rope.to.text()}"/>
+    <path class="rope" d={@rope.outline()}/>
+    if stage_of(pair) == :washing { <Washing pair={pair}/> }
+  </g>
+}
+
+view Washing(pair: Pair) {
+  live line = washing_line(pair)
+  live middle = clear_stretch(pair.first, pair.second)
+
+  // The washing is pegged at the same spacing, however long the line is.
+  live peg_gap = 19.0 / (@line.to.x - @line.from.x).hypot(@line.to.y - @line.from.y)
+
+  if @line != rope_between(pair) { <path class="rope" d={@line.outline()}/> }
+  for peg, outline in laundry key peg {
+    owner = if peg % 2 == 0 { pair.first } else { pair.second }
+    <g transform={@line.at(@middle + F64(peg - 2) * @peg_gap).translation()}>
+      <path class="washing who-{owner.name}" class.linen={peg == 2} d={outline}/>
+    </g>
+  }
+}
+
+view Baskets(pair: Pair) {
+  live rope = rope_between(pair)
+
+  <g class="baskets" data-pair={words.names(pair)}>
     <Basket at={@rope.at(0.23)} giver={pair.second}/>
     <Basket at={@rope.at(0.77)} giver={pair.first}/>
-    if @stage == :washing {
-      for peg, outline in laundry key peg {
-        owner = if peg % 2 == 0 { pair.first } else { pair.second }
-        <g transform={@rope.at(0.5 + F64(peg - 2) * @peg_gap).translation()}>
-          <path class="washing who-{owner.name}" class.linen={peg == 2} d={outline}/>
-        </g>
-      }
-    }
   </g>
 }
 
