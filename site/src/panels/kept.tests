@@ -252,6 +252,57 @@ test "building a fresh plan leaves the kept one kept, even if their jobs are the
   expect text_of(tab, ".stones, .kept") == "2 stones"
 }
 
+const penny_to_salt = "Build a flight from Penny Landing to Salt Landing"
+const salt_to_saucer = "Build a flight from Salt Landing to Saucer Landing"
+
+test "a kept plan that has been begun by hand is offered for the rest" {
+  set_time_limit(120s)
+  tab = open_tab("/")
+  play_to(tab, 5)
+  keep_for(tab, "Ines & Pia")
+  work(tab, "Flight", penny_to_salt)
+  show_kept(tab, "Ines & Pia")
+  expect jobs(tab) == ["{penny_to_salt} Done", salt_to_saucer]
+  expect promise(tab)
+    == "They'd meet on day 28, tick 6,519, on Saucer Landing, with no stones left."
+
+  // This is midway from Salt to Saucer.
+  expect tab.count(css(".chalk .piece")) == 1
+  expect tab.attribute(css(".going-up .sign"), "transform") == "translate(766.5 617.0)"
+  tab.click("Build it")
+  expect text_of(tab, ".open .when, .kept") == "Day 28, tick 6,519"
+  tab.click("Undo")
+  expect text_of(tab, ".stones, .open .when") == "2 stones | Day 28, tick 6,717"
+  tab.click("Take down")
+  expect tab.is_visible("Take down the flight from Penny Landing to Salt Landing")
+}
+
+test "the rest of a begun plan may be too dear, and showing it costs no second plan" {
+  set_time_limit(5m)
+  tab = open_tab("/")
+  play_to(tab, 5)
+  keep_for(tab, "Ines & Pia")
+  follow_hint(tab, 5)
+  show_kept(tab, "Ines & Pia")
+  expect jobs(tab) == ["{penny_to_salt} Done", salt_to_saucer]
+  expect_snag(tab, "you're 2 stones short")
+  expect finish_from(tab, 5) == "He showed you 1 plan."
+}
+
+test "a plan that's all done stays kept, and is to do again after an Undo" {
+  tab = open_tab("/")
+  keep_for(tab, first_pair)
+  work(tab, "Bench", fig_tree)
+  show_kept(tab, first_pair)
+  expect jobs(tab) == ["{fig_tree} Done"] and marked(tab) == first_pair
+  expect text_of(tab, ".answer p") == "All of it is done already."
+  expect not tab.is_visible("Build it") and tab.count(css(".chalk")) == 0
+  tab.click("Undo")
+  show_kept(tab, first_pair)
+  expect jobs(tab) == [fig_tree] and promise(tab) == first_promise
+  expect tab.count(css(".chalk .going-up .is-bench")) == 1
+}
+
 test "a kept plan isn't offered to friends whom it would leave at Never" {
   set_time_limit(120s)
   tab = open_tab("/")
