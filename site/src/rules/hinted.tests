@@ -3,7 +3,7 @@ import ./calendar
 import ./game { Game }
 import ./plans { Job }
 
-table hinted_jobs(chapter: Int) -> List<Job> {
+pub table hinted_jobs(chapter: Int) -> List<Job> {
   1    => [:build(:bench(33))]
   2    => [:build(:landing(15)), :build(:flight(6, 15)), :build(:flight(15, 24)), :build(:flight(22, 31))]
   3    => [

@@ -1,4 +1,4 @@
-import ./hinted { after_jobs_of, opening_of, work }
+import ./hinted { after_jobs_of, hinted_jobs, opening_of, work }
 import ./village { all_pieces }
 
 const pair = Pair { first: :baker, second: :widow }
@@ -104,4 +104,22 @@ test "whatever has happened since, he has an answer, and the clock bears out any
   game.run_until(plan.tick)
   expect game.times_met(chosen) == times + 1
   expect game.beat(chosen.second).place == :landing(plan.site)
+}
+
+// Jobs that are picked at random seldom make a plan, so these come from the hints.
+test "doing the first jobs of a plan by hand never changes what the plan comes to" (
+  chapter: Chapter,
+  begun_pick: u8,
+  row: u8,
+) {
+  set_time_limit(5m)
+  var game = opening_of(chapter)
+  jobs = hinted_jobs(chapter)
+  chosen = game.pairs()[Int(row) % game.pairs().size]
+  :ready(whole) = review(game, chosen, jobs) else return
+  begun = Int(begun_pick) % jobs.size
+  work(edit game, jobs[..begun])
+  :ready(rest) = review(game, chosen, jobs) else panic("he refuses a plan for being begun")
+  expect rest.jobs == jobs[begun..]
+  expect (rest.tick, rest.site) == (whole.tick, whole.site)
 }
