@@ -11,15 +11,6 @@ It's written in Stet, whose pages are experimental. It has only been tried in Ch
     stet prove --thorough
     stet test --thorough --scripts
 
-## Questions for the owner
-
-- **What should a kept plan do once the game has moved on?** The ticket lets it outlast the clock and
-  the tools, and doesn't say. His word and soundness must always hold, so its date is worked out again
-  each time that it's shown. If it can't be built, isn't sound or gives the pair no date, it's listed
-  with the reason, and has no chalk and no "Build it". It stays kept, since it may work again.
-- **May a kept plan be built if it no longer beats the pair's date?** It may, and it says that it's no
-  sooner. He'd never give such a plan afresh.
-
 ## Playing
 
 - Pick a tool, and click a **+** on the hill. Pointing at one, or tabbing to it, first shows what it
@@ -91,17 +82,21 @@ round keeps one, and every pair of strangers who have a date keep one, though it
    the rest can't be built, isn't sound or gives them no date. He has one in every game that play can
    reach.
 4. If there's none and they're friends at Never, he says that he has no small plan for them.
-5. A kept plan is only its jobs. Each time that it's shown, its date, its landing, the stones left and
-   who'd be sent home are worked out for the game as it is then. It can be built just when it's sound
-   and gives the pair a date. Otherwise he says what's in the way.
+5. A kept plan is only its jobs, and all else is worked out each time that it's shown. He takes the
+   jobs in order. One is *done* if, when its turn comes, its piece already stands, or is already gone
+   for a taking down. It's listed as "Done", with no chalk, until that work is undone.
+6. The rest of a kept plan can be built just when it's sound and gives the pair a date, even if that's
+   no sooner than their own. Otherwise he says what's in the way, or that all of it is done already,
+   and it stays kept.
 
 These must always hold:
 
-- Build his plan and rebuild nothing more, and the pair next meets on the tick and landing he named.
+- Build a plan that he offers, whether fresh, kept or partly done, and rebuild nothing more, and the
+  pair next meets on the tick and landing that he named.
 - Every plan that can be built is sound for the game as it is then.
 - Asking changes nothing in the village, the time or anyone's friendships.
 - Keeping a plan, or showing a kept one, changes none of those, nor the count of plans.
-- A kept plan's jobs are the ones that he gave for that pair, and he never swaps in others.
+- A kept plan's jobs are the ones that he gave for that pair, and he builds only those that aren't done.
 
 ## What's proved
 
@@ -130,9 +125,10 @@ crash or a hang.
   that he named. He never tells a pair at Never to wait, or tells strangers that he has no small plan.
   Of the sound small plans that he finds to beat their date, he gives the soonest. He cuts a longer plan
   down until no cut that he tries works.
-- **Kept plans.** He never changes the jobs that he's handed. He offers to build them just when they're
-  sound and give the pair a date, and that date and landing hold as a fresh plan's do. Otherwise the
-  reason that he gives is true, though which job he says can't be done is only tested.
+- **Kept plans.** He lists just the jobs that he's handed, and marks one done just when his rule 5 says
+  so. He finds it all done just when no job is left. Otherwise he offers the rest, and nothing else,
+  just when they're sound and give the pair a date, and that date and landing hold as a fresh plan's
+  do. If he refuses, his reason is true, though which job he says can't be done is only tested.
 - **Building a plan.** It's refused just when a job can't be done or it isn't sound. It takes no time
   and changes no friendship, and only the finished village sends anyone home.
 - **Restoring.** A game that's restored from its save has the same tick, village and friendships, and

@@ -79,7 +79,7 @@ var pointed_out: Resident? = none
 pub var answer: Answer? = none
 
 pub live plan: Plan? = match @answer {
-  some(:fresh(:plan(offered))) | some(:kept(:ready(offered))) => offered
+  some(:fresh(:plan(offered))) | some(:kept(Review { verdict: :ready(offered), .. })) => offered
   else => none
 }
 

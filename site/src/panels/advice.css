@@ -12,4 +12,9 @@ li { display: flex; gap: 0.4rem }
 li::before { content: "+" / ""; flex: none; width: 1.15rem; height: 1.15rem; border-radius: 50%; background: #1f6f54; color: #fff; font-weight: 700; line-height: 1.15rem; text-align: center }
 li.taking-down::before { content: "×" / ""; background: #b8382b }
 
+/* One that's done has no chalk. */
+li.done { color: var(--muted-foreground) }
+li.done::before { content: "✓" / ""; background: #8b8577 }
+strong { margin-left: auto; color: var(--ink) }
+
 .row { --gap: 0.5rem; margin-top: 0.15rem }

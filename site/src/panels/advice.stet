@@ -1,8 +1,9 @@
 // Asks the mason about the pair whose row is open, and gives his answer.
 import ../presses
 import ../rules/calendar
+import ../rules/kept { Entry }
 import ../rules/mason { Plan }
-import ../rules/plans { Job }
+import ../rules/plans
 import ../rules/residents { Pair }
 import ../session
 import ../words
@@ -30,15 +31,23 @@ pub view Mason(pair: Pair) {
     </div>
     <div class="answer" class.given={session.answer is not none} aria-live="polite">
       match session.answer {
-        some(:fresh(:plan(plan))) | some(:kept(:ready(plan))) => <Offer plan={plan} pair={pair}/>
+        some(:fresh(:plan(plan))) => {
+          <Jobs entries={plan.jobs.map(job => Entry { job, is_done: false })} pair={pair}/>
+          <Offer plan={plan} pair={pair}/>
+          <Choices/>
+        }
         some(:fresh(:wait)) => {
           date = words.when(calendar.outlook(session.current, pair)).lower_ascii()
           <q>"Wait for {date}. I have no small plan that beats it."</q>
         }
         some(:fresh(:no_small_plan)) => <q>"I have no small plan for these two."</q>
-        some(:kept(:snagged(jobs, snag))) => {
-          <Jobs jobs={jobs} pair={pair}/>
-          <p class="snag">{words.snag(snag)}</p>
+        some(:kept(review)) => {
+          <Jobs entries={review.entries} pair={pair}/>
+          match review.verdict {
+            :ready(plan) => <Offer plan={plan} pair={pair}/>
+            :snagged(snag) => <p class="snag">{words.snag(snag)}</p>
+            :all_done => <p>"All of it is done already."</p>
+          }
           <Choices/>
         }
         none => {}
@@ -48,23 +57,24 @@ pub view Mason(pair: Pair) {
 }
 
 view Offer(plan: Plan, pair: Pair) {
-  <Jobs jobs={plan.jobs} pair={pair}/>
   <p>{words.promise(plan, session.shown.stones_left())}</p>
   <p>{words.sent_home(plans.sent_home(session.current, session.shown))}</p>
   if session.current.forecast(pair) is some(date) and date <= plan.tick {
     <p class="snag">"They'd now meet at least as soon without it."</p>
   }
-  <Choices/>
 }
 
-view Jobs(jobs: List<Job>, pair: Pair) {
+view Jobs(entries: List<Entry>, pair: Pair) {
   <h4>
     "His plan for {words.names(pair)}"
     if session.answer is some(:kept(_)) { ", as you kept it" }
   </h4>
   <ol>
-    for at, job in jobs key at {
-      <li class.taking-down={job is :take_down(_)}>{words.planned_job(job)}</li>
+    for at, entry in entries key at {
+      <li class.taking-down={entry.job is :take_down(_)} class.done={entry.is_done}>
+        {words.planned_job(entry.job)}
+        if entry.is_done { " " <strong>"Done"</strong> }
+      </li>
     }
   </ol>
 }

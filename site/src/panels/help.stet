@@ -37,7 +37,8 @@ pub view Help(on.close) {
       <li>
         <strong>"Keep a plan for later. "</strong>
         "Each pair's row can keep one, and showing it again isn't counted. He checks it against the "
-        "village as it is then, so its date may have moved, or it may no longer work."
+        "village as it is then, so its date may have moved, or it may no longer work. He ticks off "
+        "any jobs that are done already."
       </li>
       <li>
         <strong>"You can always change your mind. "</strong>

@@ -9,6 +9,8 @@ with test_tabs
 
 const first_pair = "Bruno & Odile"
 const fig_tree = "Build a bench on Fig Tree Landing"
+const penny_to_salt = "Build a flight from Penny Landing to Salt Landing"
+const salt_to_saucer = "Build a flight from Salt Landing to Saucer Landing"
 const first_promise = "They'd meet on day 1, tick 22, on Fig Tree Landing, with 2 stones left."
 
 // Plays on by the hints, once a chapter's jobs are done, and gives the ending's count of plans.
@@ -222,7 +224,6 @@ fn expect_snag(tab: BrowserTab, reason: Str) {
 
 test "a kept plan that won't work says why, and stays kept until it does" {
   (tool, job, reason) = each(
-    ("Bench", fig_tree, "“{fig_tree}” can't be done"),
     ("Door", "Build a door from the bakery to Melon Landing", "you're 1 stone short"),
     ("Bench", "Build a bench on Lace Landing", "Bruno & Odile would lose their first meeting"),
   )
@@ -241,19 +242,30 @@ test "a kept plan that won't work says why, and stays kept until it does" {
   expect promise(tab) == "They'd meet on day 4, tick 790, on Fig Tree Landing, with 2 stones left."
 }
 
+test "a job whose landing has gone can't be done, until that's back" {
+  set_time_limit(120s)
+  tab = open_tab("/")
+  play_to(tab, 5)
+  keep_for(tab, "Ines & Pia")
+  work(tab, "Take down", "Take down Salt Landing")
+  show_kept(tab, "Ines & Pia")
+  expect jobs(tab) == [penny_to_salt, salt_to_saucer]
+  expect_snag(tab, "“{penny_to_salt}” can't be done")
+  tab.click("Undo")
+  show_kept(tab, "Ines & Pia")
+  expect tab.is_visible("Build it")
+}
+
 test "building a fresh plan leaves the kept one kept, even if their jobs are the same" {
   tab = open_tab("/")
   keep_for(tab, first_pair)
   ask_about(tab, first_pair)
   tab.click("Build it")
   show_kept(tab, first_pair)
-  expect_snag(tab, "“{fig_tree}” can't be done")
+  expect text_of(tab, ".answer p") == "All of it is done already."
   tab.click("No thanks")
   expect text_of(tab, ".stones, .kept") == "2 stones"
 }
-
-const penny_to_salt = "Build a flight from Penny Landing to Salt Landing"
-const salt_to_saucer = "Build a flight from Salt Landing to Saucer Landing"
 
 test "a kept plan that has been begun by hand is offered for the rest" {
   set_time_limit(120s)

@@ -27,28 +27,76 @@ spec fn Snag.holds_for(self, game: Game, jobs: [Job]) -> Bool {
   }
 }
 
-pub type Review = ready(Plan) | snagged(jobs: List<Job>, snag: Snag)
+// One of a plan's jobs, as he lists it.
+pub data Entry { job: Job, is_done: Bool }
+
+// What he makes of the jobs that aren't done.
+pub type Verdict = ready(Plan) | snagged(Snag) | all_done
+
+pub data Review { entries: List<Entry>, verdict: Verdict }
 
 pub fn review(game: Game, pair: Pair, jobs: [Job]) -> Review {
-  // He never swaps in other jobs.
-  claim match result {
-    :ready(plan) => plan.jobs == jobs
-    :snagged(listed, _) => listed == jobs
-  }
+  claim lists(result.entries, game.village, jobs)
 
-  // However long it has been kept, it's sound, and the meeting that he names will happen.
-  claim if result is :ready(plan) { plan.holds_for(game, pair) }
+  // He only builds those that aren't done. However long it has been kept, that's sound, and the
+  // meeting that he names will happen.
+  spec rest = result.entries.filter(entry => not entry.is_done).map(entry => entry.job)
+  claim if result.verdict is :ready(plan) { plan.jobs == rest and plan.holds_for(game, pair) }
+  claim (result.verdict is :all_done) == rest.is_empty()
 
   // Nobody is refused a plan that would still work.
-  claim if carried_out(game, jobs) is some(after) and after.forecast(pair) is not none {
-    result is :ready(_)
+  claim if carried_out(game, rest) is some(after) and after.forecast(pair) is not none {
+    result.verdict is not :snagged(_)
   }
 
   // What he blames is really so, and he only blames the want of a meeting if the plan is sound.
-  claim if result is :snagged(_, snag) { snag.holds_for(game, jobs) }
+  claim if result.verdict is :snagged(snag) { snag.holds_for(game, rest) }
 
-  if mason.checked(game, pair, jobs) is some(plan) { return :ready(plan) }
-  :snagged(jobs, snag_in(game, jobs))
+  entries = ticked_off(game.village, jobs)
+  left = entries.filter(entry => not entry.is_done).map(entry => entry.job)
+  if left.is_empty() { return Review { entries, verdict: :all_done } }
+  if mason.checked(game, pair, left) is some(plan) {
+    return Review { entries, verdict: :ready(plan) }
+  }
+
+  Review { entries, verdict: :snagged(snag_in(game, left)) }
+}
+
+// He lists every job, and never swaps in others. One is done just if, when its turn comes, its
+// piece already stands, or is already gone for a taking down.
+spec fn lists(entries: [Entry], village: Village, jobs: [Job]) -> Bool {
+  entries.size == jobs.size and every at, entry in entries {
+    entry.job == jobs[at] and match entry.job {
+      :build(piece) => entry.is_done == after_turns(village, jobs[..at]).has(piece)
+      :take_down(piece) => entry.is_done != after_turns(village, jobs[..at]).has(piece)
+    }
+  }
+}
+
+// The village once these jobs have had their turns. One that's done or can't be changes nothing.
+spec fn after_turns(village: Village, jobs: [Job]) -> Village {
+  job = jobs.last() else return village
+  before = after_turns(village, jobs[..jobs.size - 1])
+  job.applied(before) else before
+}
+
+fn ticked_off(village: Village, jobs: [Job]) -> List<Entry> {
+  claim lists(result, village, jobs)
+
+  var standing = copy village, entries = List<Entry>()
+  for at, job in jobs {
+    invariant standing == after_turns(village, jobs[..at]) and lists(entries, village, jobs[..at])
+
+    is_done = match job {
+      :build(piece) => standing.has(piece)
+      :take_down(piece) => not standing.has(piece)
+    }
+
+    entries.push(Entry { job, is_done })
+    if job.applied(standing) is some(next) { standing = next }
+  }
+
+  entries
 }
 
 fn snag_in(game: Game, jobs: [Job]) -> Snag {

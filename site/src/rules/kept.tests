@@ -20,7 +20,7 @@ test "a kept plan's meeting is worked out afresh, and happens just then" {
     (later(22, [:build(:bench(44))]), 48, 44),
   )
 
-  :ready(plan) = review(game, pair, fig_tree) else panic("it still works")
+  :ready(plan) = review(game, pair, fig_tree).verdict else panic("it still works")
   expect (plan.jobs, plan.tick, plan.site) == (fig_tree, tick, site)
   var built = copy game
   work(edit built, fig_tree)
@@ -31,15 +31,37 @@ test "a kept plan's meeting is worked out afresh, and happens just then" {
 }
 
 fn snag_of(game: Game, jobs: [Job]) -> Snag? {
-  :snagged(listed, snag) = review(game, pair, jobs) else return none
-  expect listed == jobs
-  snag
+  said = review(game, pair, jobs)
+  expect said.entries.map(entry => entry.job) == jobs
+  if said.verdict is :snagged(snag) { snag } else { none }
 }
 
 test "he names the first job that can't be done, and doesn't leave it out" {
-  jobs: List<Job> = [:build(:landing(15)), :build(:bench(33)), :take_down(:bench(44))]
-  expect snag_of(after_jobs_of(1), jobs) == :impossible(:build(:bench(33)))
-  expect snag_of(Game(), jobs) == :impossible(:take_down(:bench(44)))
+  jobs: List<Job> = [:build(:bench(33)), :build(:flight(6, 15)), :build(:bench(11))]
+  expect snag_of(after_jobs_of(1), jobs) == :impossible(:build(:flight(6, 15)))
+  expect snag_of(later(0, [:build(:landing(15))]), jobs) == :impossible(:build(:bench(11)))
+}
+
+fn done_in(game: Game, jobs: [Job]) -> List<Bool> {
+  review(game, pair, jobs).entries.map(entry => entry.is_done)
+}
+
+test "a job is done if its piece stands, or is gone, when its turn comes" {
+  salt = later(0, [:build(:landing(15)), :build(:bench(15))])
+  expect done_in(salt, [:take_down(:bench(44)), :build(:bench(33)), :build(:bench(15))])
+    == [true, false, true]
+
+  // The bench goes with its landing, and then that's to build again.
+  expect done_in(salt, [:take_down(:landing(15)), :take_down(:bench(15)), :build(:landing(15))])
+    == [false, true, false]
+
+  // One that can't be done isn't done, and doesn't hide those after it that are.
+  expect done_in(salt, [:build(:bench(11)), :build(:bench(15))]) == [false, true]
+}
+
+test "a plan is all done even if it has left the pair at Never" {
+  game = later(0, [:build(:landing(15))])
+  expect review(game, pair, [:take_down(:bench(44)), :build(:landing(15))]).verdict == :all_done
 }
 
 test "he says how many stones are missing" {
@@ -63,8 +85,8 @@ test "a sound plan isn't offered if it gives the pair no date" {
   // Friends too: one flight no longer gives Falco his round back.
   var game = opening_of(3)
   work(edit game, [:take_down(:flight(6, 15)), :take_down(:flight(15, 24))])
-  expect review(game, Pair { first: :baker, second: :fisherman }, [:build(:flight(6, 15))])
-    is :snagged(_, :no_meeting)
+  expect review(game, Pair { first: :baker, second: :fisherman }, [:build(:flight(6, 15))]).verdict
+    == :snagged(:no_meeting)
 }
 
 type Chapter = Int where 1 <= it <= 6
@@ -96,9 +118,9 @@ test "whatever has happened since, he has an answer, and the clock bears out any
   _ = game.rebuild(finished(game.village, picked(game.village, [later_pick])) else panic("it can"))
   game.run_until(game.tick + ticks)
   chosen = game.pairs()[Int(row) % game.pairs().size]
-  :ready(plan) = review(game, chosen, jobs) else return
+  :ready(plan) = review(game, chosen, jobs).verdict else return
   times = game.times_met(chosen)
-  game = carried_out(game, jobs) else panic("the plan can't be built")
+  game = carried_out(game, plan.jobs) else panic("the plan can't be built")
   game.run_until(plan.tick - 1)
   expect game.times_met(chosen) == times
   game.run_until(plan.tick)
@@ -107,7 +129,7 @@ test "whatever has happened since, he has an answer, and the clock bears out any
 }
 
 // Jobs that are picked at random seldom make a plan, so these come from the hints.
-test "doing the first jobs of a plan by hand never changes what the plan comes to" (
+test "doing the first jobs of a plan by hand leaves him offering the rest" (
   chapter: Chapter,
   begun_pick: u8,
   row: u8,
@@ -116,10 +138,16 @@ test "doing the first jobs of a plan by hand never changes what the plan comes t
   var game = opening_of(chapter)
   jobs = hinted_jobs(chapter)
   chosen = game.pairs()[Int(row) % game.pairs().size]
-  :ready(whole) = review(game, chosen, jobs) else return
+  :ready(whole) = review(game, chosen, jobs).verdict else return
   begun = Int(begun_pick) % jobs.size
   work(edit game, jobs[..begun])
-  :ready(rest) = review(game, chosen, jobs) else panic("he refuses a plan for being begun")
+  :ready(rest) = review(game, chosen, jobs).verdict else panic("he refuses a plan for being begun")
   expect rest.jobs == jobs[begun..]
-  expect (rest.tick, rest.site) == (whole.tick, whole.site)
+
+  // Work by hand can cut a round for a moment, and whoever is sent home then keeps other hours.
+  if plans.sent_home(opening_of(chapter), game).is_empty() {
+    expect (rest.tick, rest.site) == (whole.tick, whole.site)
+  }
+
+  expect carried_out(game, jobs[begun..])?.forecast(chosen) == rest.tick
 }
