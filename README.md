@@ -15,6 +15,8 @@ It's written in Stet, whose pages are experimental. It has only been tried in Ch
 
 - Pick a tool, and click a **+** on the hill. Pointing at one, or tabbing to it, first shows what it
   would do to the routes and the calendar. A tap builds at once, so on a phone try it and Undo.
+- The hill can be zoomed. Chalking a plan shows all of it again, and a **+** or **×** that you tab to
+  comes into the frame. A double click or tap on one does its job once, and doesn't zoom.
 - The **calendar** has a two-day strip for each pair, with a diamond for each meeting. Open a row to
   see that pair's routes and near misses, or why they'll never meet.
 - An open row offers **Ask the mason about these two**, which stops the clock and puts down any tool.
@@ -167,6 +169,7 @@ does just those jobs, in order, and stops only at one that no tool could do, is 
 - That a crash of the browser keeps the save. The page test only imitates one.
 - All that the page shows. Page tests read back the calendar's dates and marks, the lengths of
   rounds, the routes, the walkers' positions, the stones, the baskets, the washing and the chalk.
+- What a zoomed hill has in its frame.
 - That washing can be seen. test/washing.mjs counts its pixels in Chromium, for all 21 pairs with every
   piece built. It leaves out passing people and drawn routes.
 
@@ -180,7 +183,7 @@ does just those jobs, in order, and stops only at one that no tool could do, is 
 | rules/kept.stet | What a kept plan comes to in the game as it is now, or what's in its way |
 | session.stet | The page's state, and all that changes it |
 | presses.stet | Which clicks and taps only repeat the one before |
-| picture/ | The SVG village |
+| picture/ | The SVG village, and the frame that it's zoomed in |
 | panels/ | The calendar, the tools, the clock, the story, the greetings and the mason's answer |
 | chapters.stet, words.stet | The story's text, and the sentences that describe the game |
 

@@ -29,6 +29,9 @@ button:not(.plain)[aria-pressed="true"] { background: var(--ink); border-color: 
 /* The zoom buttons go in the sky, where they cover nothing that can be built on. */
 .stage :has(> button[aria-label="Zoom in"]) { inset: 0.4rem 0.4rem auto auto }
 
+/* The hill doesn't glide while the keyboard is on a + or ×, so Enter never builds out of sight. */
+.stage .zoomable-picture:has(.target:focus-visible) { transition: none }
+
 /* Nothing is scrolled to behind the chalked hill, which app.css pins to the top of a phone. */
 @media (width < 36rem) and (aspect-ratio < 2 / 3) {
   :root:has(.chalked) { scroll-padding-top: calc((100vw - 1rem) * 830 / 920) }

@@ -1,4 +1,3 @@
-import extra/zoomable { Zoomable }
 import widgets/dialog
 import widgets/toasts
 import ./keys
@@ -9,6 +8,7 @@ import ./panels/news { News }
 import ./panels/pairs { Calendar }
 import ./panels/story { Story }
 import ./panels/toolbox { Toolbox }
+import ./picture/frame { Frame }
 import ./picture/scene { Scene }
 import ./presses
 import ./session
@@ -33,7 +33,7 @@ view Page() {
     </div>
     <div class="middle">
       <div class="stage" class.chalked={session.plan is not none}>
-        <Zoomable label="The hillside" most={3.0}><Scene/></Zoomable>
+        <Frame><Scene/></Frame>
         <News/>
       </div>
       <Toolbox/>

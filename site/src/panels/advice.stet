@@ -1,4 +1,5 @@
 // Asks the mason about the pair whose row is open, and gives his answer.
+import ../picture/frame
 import ../presses
 import ../rules/calendar
 import ../rules/kept { Entry }
@@ -10,15 +11,19 @@ import ../words
 
 pub view Mason(pair: Pair) {
   fn ask(click: PointerEvent) {
-    presses.note_asking(click)
     session.ask_mason()
-    Window.scroll_into_view("mason")
+    present_answer(click)
   }
 
   fn show_kept(click: PointerEvent) {
-    presses.note_asking(click)
     session.show_kept_plan()
+    present_answer(click)
+  }
+
+  fn present_answer(click: PointerEvent) {
+    if session.plan is not none { frame.show_all() }
     Window.scroll_into_view("mason")
+    presses.note_asking(click)
   }
 
   // The focus falls back to this element when a button that had it goes.

@@ -3,6 +3,7 @@ import ../rules/village { all_pieces }
 import ../session
 import ./buildings { Buildings }
 import ./chalk { Chalk }
+import ./frame
 import ./garlands { Garlands }
 import ./geometry
 import ./hearts { Hearts, Lanterns }
@@ -21,6 +22,7 @@ pub view Scene() {
     viewBox="0 0 {geometry.width} {geometry.height}"
     role="group"
     aria-label="The village"
+    on.pointerdown={frame.note_press(event)}
   >
     <g aria-hidden="true">
       <scenery.Sky tick={session.tick}/>

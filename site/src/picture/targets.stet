@@ -1,8 +1,9 @@
 // Marks each place where the tool in hand can be used.
 import ../rules/tools { Tool }
-import ../rules/village { Piece }
+import ../rules/village { Piece, all_pieces }
 import ../session
 import ../words
+import ./frame
 import ./geometry { Point, along_flight, heading, site_point }
 import ./pieces
 
@@ -16,18 +17,27 @@ pub view Targets(tool: Tool) {
 }
 
 view Target(tool: Tool, piece: Piece) {
+  live id: HtmlName = "target-{all_pieces.find(piece) else panic("it's on the hill")}"
+
   <g
+    id={@id}
     class="target"
     class.too-dear={session.cost_of(tool, piece) > session.stones_left}
     role="button"
     tabindex="0"
     aria-label={words.job(tool, piece)}
-    on.click={session.use_tool(piece)}
+    on.click={
+      frame.note_job(event)
+      session.use_tool(piece)
+    }
     on.keydown.enter={session.use_tool(piece)}
     on.keydown.space.prevent={session.use_tool(piece)}
     on.pointerenter={session.consider(piece)}
     on.pointerleave={session.stop_considering(piece)}
-    on.focus={session.consider(piece)}
+    on.focus={
+      frame.reveal_target(@id)
+      session.consider(piece)
+    }
     on.blur={session.stop_considering(piece)}
   >
     <g class="sketch"><pieces.Drawing piece={piece} is_new={true}/></g>
