@@ -216,6 +216,18 @@ test "a kept plan that no longer beats their date says so, and can still be buil
   expect text_of(tab, ".stones, .when") == "0 stones | {date}"
 }
 
+test "a kept plan that would put their meeting off says so, with their own date" {
+  set_time_limit(5m)
+  tab = open_tab("/")
+  play_to(tab, 6)
+  keep_for(tab, "Pia & Emil")
+  work(tab, "Door", "Build a door from the café to Lizard Landing")
+  show_kept(tab, "Pia & Emil")
+  expect promise(tab).starts_with("They'd meet on day 64, tick 15,205, on Hopscotch Landing,")
+  expect text_of(tab, ".snag") == "It would put their meeting off from day 37, tick 8,798."
+  expect tab.count(css(".snag + .row")) == 1 and tab.is_visible("Build it")
+}
+
 fn expect_snag(tab: BrowserTab, reason: Str) {
   expect text_of(tab, ".answer p") == "It won't work as things stand: {reason}."
   expect not tab.is_visible("Build it") and tab.count(css(".chalk")) == 0
