@@ -228,6 +228,36 @@ test "a kept plan that would put their meeting off says so, with their own date"
   expect tab.count(css(".snag + .row")) == 1 and tab.is_visible("Build it")
 }
 
+// The tick in a text such as "Day 37, tick 8,798".
+fn tick_in(date: Str) -> Int? { (try date.cut_text("tick ").1).replace(",", "").to_int() }
+
+test "wherever a bench has been put since, his warning fits the two dates" {
+  set_time_limit(5m)
+  tab = open_tab("/")
+  keep_for(tab, first_pair)
+  tab.click("Play")
+  wait(4500ms)
+  var kinds_seen = Set<Text>()
+  for name in ["Limpet", "Crust", "Halfway", "Cypress", "Millstone", "Swallow", "Bell"] {
+    work(tab, "Bench", "Build a bench on {name} Landing")
+    own_date = text_of(tab, ".when")
+    show_kept(tab, first_pair)
+    planned = tick_in(text_of(tab, ".when")) else panic("the plan gives them a date")
+    (kind, warning) = match tick_in(own_date) {
+      none => ("never", "")
+      some(own) if planned < own => ("sooner", "")
+      some(own) if planned == own => ("same", "They'd now meet at least as soon without it.")
+      else => ("later", "It would put their meeting off from {own_date.lower_ascii()}.")
+    }
+
+    expect text_of(tab, ".snag") == warning and tab.is_visible("Build it")
+    kinds_seen.add(kind)
+    tab.click("Undo")
+  }
+
+  expect kinds_seen.size == 4
+}
+
 fn expect_snag(tab: BrowserTab, reason: Str) {
   expect text_of(tab, ".answer p") == "It won't work as things stand: {reason}."
   expect not tab.is_visible("Build it") and tab.count(css(".chalk")) == 0
