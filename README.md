@@ -88,8 +88,8 @@ round keeps one, and every pair of strangers who have a date keep one, though it
    jobs in order. One is *done* if, when its turn comes, its piece already stands, or is already gone
    for a taking down. It's listed as "Done", with no chalk, until that work is undone.
 6. The rest of a kept plan can be built just when it's sound and gives the pair a date, even if that's
-   no sooner than their own. Otherwise he says what's in the way, or that all of it is done already,
-   and it stays kept.
+   no sooner than their own. He then says so, and if it's later he names the date that it would put off.
+   If it can't be built, he says what's in the way, or that all of it is done already, and it stays kept.
 
 These must always hold:
 
@@ -158,8 +158,8 @@ does just those jobs, in order, and stops only at one that no tool could do, is 
 - That he always has a longer plan. He cuts it down from a blueprint, which is checked on every call.
   There's one for each number of residents, and a test tries each pair in it at every stagger of their
   rounds, and finds that they meet.
-- That asking leaves the game alone, the count of plans, the names of those who'd be sent home, and
-  the order of greetings.
+- That asking leaves the game alone, the count of plans, the names of those who'd be sent home, his
+  warning that a kept plan is no sooner, and the order of greetings.
 - Which route wins a tie, and which reason is given for "Never".
 - The tables of flights, old stairs, doors, paces, errands and stones, which the proofs take as given,
   and that the hints win the game.

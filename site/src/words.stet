@@ -55,10 +55,18 @@ pub fn planned_job(planned: Job) -> Text {
   }
 }
 
+fn day_and_tick(tick: Int) -> Text { "day {day_of(tick)}, tick {tick.with_commas()}" }
+
 pub fn promise(plan: Plan, stones_left: Int) -> Text {
-  date = "day {day_of(plan.tick)}, tick {plan.tick.with_commas()}"
   stones = if stones_left == 0 { "no stones" } else { stones_left.with_noun("stone", "stones") }
-  "They'd meet on {date}, on {landing_name(plan.site)}, with {stones} left."
+  "They'd meet on {day_and_tick(plan.tick)}, on {landing_name(plan.site)}, with {stones} left."
+}
+
+// What he adds if a plan doesn't beat the date that the pair has without it.
+pub fn warning(plan: Plan, own_date: Int?) -> Text? {
+  date = try own_date
+  if plan.tick > date { return "It would put their meeting off from {day_and_tick(date)}." }
+  if plan.tick == date { "They'd now meet at least as soon without it." } else { none }
 }
 
 pub fn snag(found: Snag) -> Text {

@@ -64,8 +64,8 @@ pub view Mason(pair: Pair) {
 view Offer(plan: Plan, pair: Pair) {
   <p>{words.promise(plan, session.shown.stones_left())}</p>
   <p>{words.sent_home(plans.sent_home(session.current, session.shown))}</p>
-  if session.current.forecast(pair) is some(date) and date <= plan.tick {
-    <p class="snag">"They'd now meet at least as soon without it."</p>
+  if words.warning(plan, session.current.forecast(pair)) is some(warning) {
+    <p class="snag">{warning}</p>
   }
 }
 

@@ -200,9 +200,19 @@ test "once its meeting has been missed, the same jobs get a new date, which is k
 }
 
 test "a kept plan that no longer beats their date says so, and can still be built" {
-  (tool, job, date) = each(
-    ("Bench", "Build a bench on Halfway Landing", "Day 1, tick 48"),
-    ("Flight", "Build a flight from Millstone Landing to Swallow Landing", "Day 1, tick 61"),
+  (tool, job, date, warning) = each(
+    (
+      "Bench",
+      "Build a bench on Halfway Landing",
+      "Day 1, tick 48",
+      "It would put their meeting off from day 1, tick 43.",
+    ),
+    (
+      "Flight",
+      "Build a flight from Millstone Landing to Swallow Landing",
+      "Day 1, tick 61",
+      "They'd now meet at least as soon without it.",
+    ),
   )
 
   tab = open_tab("/")
@@ -211,7 +221,7 @@ test "a kept plan that no longer beats their date says so, and can still be buil
   wait(4500ms)
   work(tab, tool, job)
   show_kept(tab, first_pair)
-  expect text_of(tab, ".snag") == "They'd now meet at least as soon without it."
+  expect text_of(tab, ".snag") == warning
   tab.click("Build it")
   expect text_of(tab, ".stones, .when") == "0 stones | {date}"
 }
@@ -231,15 +241,19 @@ test "a kept plan that would put their meeting off says so, with their own date"
 // The tick in a text such as "Day 37, tick 8,798".
 fn tick_in(date: Str) -> Int? { (try date.cut_text("tick ").1).replace(",", "").to_int() }
 
-test "wherever a bench has been put since, his warning fits the two dates" {
+test "whatever has been built since, his warning fits the two dates" {
   set_time_limit(5m)
   tab = open_tab("/")
   keep_for(tab, first_pair)
   tab.click("Play")
   wait(4500ms)
   var kinds_seen = Set<Text>()
-  for name in ["Limpet", "Crust", "Halfway", "Cypress", "Millstone", "Swallow", "Bell"] {
-    work(tab, "Bench", "Build a bench on {name} Landing")
+  benches = ["Limpet", "Crust", "Halfway", "Cypress", "Millstone", "Swallow", "Bell"].map(
+    name => ("Bench", "Build a bench on {name} Landing")
+  )
+  for (tool, job) in benches
+      + [("Flight", "Build a flight from Millstone Landing to Swallow Landing")] {
+    work(tab, tool, job)
     own_date = text_of(tab, ".when")
     show_kept(tab, first_pair)
     planned = tick_in(text_of(tab, ".when")) else panic("the plan gives them a date")
