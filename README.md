@@ -9,7 +9,7 @@ It's written in Stet, whose pages are experimental. It has only been tried in Ch
 
     stet run --watch                  # serves the page, and needs Node 22.15 or later
     stet prove --thorough
-    stet test --thorough --scripts
+    stet test --thorough --scripts    # needs Chromium too
 
 ## Playing
 
@@ -31,7 +31,7 @@ It's written in Stet, whose pages are experimental. It has only been tried in Ch
   does building or refusing a fresh plan. Kept plans are saved, and starting again clears them.
 - His answer may scroll other buttons under your finger. So for a second and a half after you click or
   tap **Ask the mason about these two** or **Show the kept plan**, another click or tap on that spot
-  (within 24 pixels) won't build, refuse or keep a plan, or skip. A press elsewhere works at once, and
+  (within 32 pixels) won't build, refuse or keep a plan, or skip. A press elsewhere works at once, and
   so does the keyboard.
 - The ending says how many plans he showed before the win, built or not. The count is saved, and Undo
   doesn't lower it. New games and older saves begin at none. Showing a kept plan doesn't count, and nor
@@ -102,8 +102,8 @@ These must always hold:
 
 ## What's proved
 
-All but the last of these are about the rules, and not the page that uses them. They don't rule out a
-crash or a hang.
+All but the last of these proofs are about the rules, and not the page that uses them. They don't rule
+out a crash or a hang.
 
 - **Forecasts.** If nothing is rebuilt, a pair next meets on the predicted tick, and "Never" means
   never. The clock counts each meeting once, for every pair of residents. Neither the clock nor a

@@ -87,9 +87,9 @@ test "whichever choice comes under the finger waits a second and a half, and the
   _ = to_bottom(tab, choice)
 
   // A finger never comes down on quite the same pixel.
-  for drift in [0.0, 8.0] {
-    wait(700ms)
-    tap_at(tab, spot.moved(drift, -drift))
+  for (delay, right, down) in [(700ms, 0.0, 0.0), (350ms, 28.0, 0.0), (350ms, 8.0, -8.0)] {
+    wait(delay)
+    tap_at(tab, spot.moved(right, down))
     expect state(tab) == answered
   }
 
