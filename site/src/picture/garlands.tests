@@ -62,6 +62,9 @@ test "Bruno and Falco's washing can be seen once they've met five times" {
 test "at the ending by the hints, 15 pairs have washing that can be seen" {
   set_time_limit(5m)
   tab = open_tab("/")
+
+  // Otherwise the lanterns drift past the washing, at no fixed time.
+  tab.set_reduced_motion(true)
   play_to(tab, 6)
   follow_hint(tab, 6)
   introduce_everyone(tab)
