@@ -1,7 +1,7 @@
 // Tells a second press on one spot, which may land on something unseen, from a press that's meant.
 
-// A finger never comes down on quite the same pixel, and a phone may move its tap some 20 more, onto
-// the nearest button.
+// A finger never comes down on quite the same pixel, and a phone may move its tap some 20 more,
+// onto the nearest button.
 const spot_radius = 32.0
 const mason_wait_ms = 1500.0
 

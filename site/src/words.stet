@@ -65,7 +65,10 @@ pub fn promise(plan: Plan, stones_left: Int) -> Text {
 // What he adds if a plan doesn't beat the date that the pair has without it.
 pub fn warning(plan: Plan, own_date: Int?) -> Text? {
   date = try own_date
-  if plan.tick > date { return "It would put their meeting off from {day_and_tick(date)}." }
+  if plan.tick > date {
+    return "It would put their meeting off from {day_and_tick(date)}."
+  }
+
   if plan.tick == date { "They'd now meet at least as soon without it." } else { none }
 }
 
