@@ -3,7 +3,8 @@
 A small puzzle about a steep village. Bruno the baker takes three steps to the widow Odile's two.
 They pass on the stairs every day, and have never met. You add flights, landings, doors and benches
 until their rounds bring them to a landing together. Each time that everyone has met, someone new
-moves in, and the game ends when all seven are acquainted. Following every hint takes 38 days.
+moves in, and the game ends when all seven are acquainted. Following every hint takes 38 days
+if no tick is lost, and other timings can be quicker or slower.
 
 It's written in Stet, whose pages are experimental. It has only been tried in Chromium.
 
@@ -163,9 +164,10 @@ does just those jobs, in order, and stops only at one that no tool could do, is 
 - Which route wins a tie, and which reason is given for "Never".
 - The tables of flights, old stairs, doors, paces, errands and stones, which the proofs take as given,
   and that the hints win the game.
-- That a save whose figures don't add up, or whose tick or count of plans is past 2⁵⁰, gives a new
-  game. In any other, a piece that can't stand is left out, and so is a kept plan with a piece that
-  the hill has no place for. A walker with no way on goes home, and the rest is believed.
+- That a save gives a new game if it names a site that's off the map, if its figures don't add up, or
+  if its tick or count of plans is past 2⁵⁰. In any other, a piece that can't stand is left out, and so
+  is a kept plan with a piece that the hill has no place for. A walker with no way on goes home, and
+  the rest is believed.
 - That a crash of the browser keeps the save. The page test only imitates one.
 - All that the page shows. Page tests read back the calendar's dates and marks, the lengths of
   rounds, the routes, the walkers' positions, the stones, the baskets, the washing and the chalk.
