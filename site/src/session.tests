@@ -125,6 +125,20 @@ test "a save with a figure that no play could reach gives a new game" {
   expect text_of(tab, ".stones, [role=timer]") == "4 stones | Day 1 tick 0"
 }
 
+test "a bench that can't stand is left out of a save, and one off the map gives a new game" {
+  (site, after_a_second) =
+    each((34, "Salt | 3 stones | Day 1 tick 0"), (99, "4 stones | Day 1 tick 5"))
+
+  tab = open_tab("/")
+  work(tab, "Landing", "Build Salt Landing")
+  follow_hint(tab, 1)
+  saved = tab.stored(:unsent, "village") else panic("nothing was saved")
+  tab.store(:unsent, "village", saved.replace(`"bench":33`, "\"bench\":{site}"), is_heard: false)
+  tab.reload()
+  wait(1100ms)
+  expect text_of(tab, ".stonework .new, .stones, [role=timer]") == after_a_second
+}
+
 test "a tool that's picked up in a second tab stops the clock in the first" {
   first = open_tab("/")
   first.set_frame_rate(4)

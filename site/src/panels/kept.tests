@@ -345,6 +345,36 @@ test "a kept plan that has been begun by hand is offered for the rest" {
   expect tab.is_visible("Take down the flight from Penny Landing to Salt Landing")
 }
 
+test "a taking down that's been done by hand is ticked off, and the rest keeps its date" {
+  set_time_limit(120s)
+  (taking_down, flight) = (
+    "Take down the bench on Halfway Landing",
+    "Build a flight from Millstone Landing to Swallow Landing",
+  )
+
+  tab = open_tab("/")
+  play_to(tab, 3)
+  follow_hint(tab, 3)
+  expect tab.texts(role(:timer)) == ["Day 9 tick 2,072"]
+  keep_for(tab, "Falco & Ines")
+  work(tab, "Take down", taking_down)
+  show_kept(tab, "Falco & Ines")
+  expect jobs(tab) == ["{taking_down} Done", flight]
+
+  // This is midway from Millstone to Swallow.
+  expect tab.count(css(".chalk .piece")) == 1
+  expect tab.attribute(css(".going-up .sign"), "transform") == "translate(653.5 297.0)"
+  expect promise(tab)
+    == "They'd meet on day 11, tick 2,457, on Halfway Landing, with no stones left."
+  expect tab.is_visible("They'd now meet at least as soon without it.")
+  tab.click("Build it")
+
+  // The skip is now where "Show the kept plan" was, so at once it would be a stray second press.
+  wait(2s)
+  tab.click("Skip to their meeting")
+  expect text_of(tab, "[role=timer], .open .times") == "Day 11 tick 2,457 | ♥ 1"
+}
+
 test "the rest of a begun plan may be too dear, and showing it costs no second plan" {
   set_time_limit(5m)
   tab = open_tab("/")

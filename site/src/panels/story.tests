@@ -74,6 +74,37 @@ test "the hints win the game, in as many days as the mason says" {
   expect tab.has_text(css(".story"), "It took {chapters.masons_days} days.")
 }
 
+test "a tick that's lost as each later chapter opens makes the hints quicker" {
+  set_time_limit(5m)
+  tab = open_tab("/")
+  play_to(tab, 2)
+  for chapter in 2..=6 {
+    tab.click("Play")
+    wait(300ms)
+    follow_hint(tab, chapter)
+    introduce_everyone(tab)
+    if chapter < 6 { tab.click(css(".story .primary")) }
+  }
+
+  expect tab.texts(role(:timer)) == ["Day 26 tick 6,205"]
+  expect tab.is_visible("It took 26 days. The old mason, who needed 38, takes off his hat.")
+}
+
+test "without chapter 5's bench, the hints are slower" {
+  set_time_limit(5m)
+  tab = open_tab("/")
+  play_to(tab, 5)
+  work(tab, "Flight", "Build a flight from Penny Landing to Salt Landing")
+  introduce_everyone(tab)
+  tab.click("Welcome Emil")
+  follow_hint(tab, 6)
+  introduce_everyone(tab)
+  expect text_of(tab, ".stones, [role=timer]") == "2 stones | Day 46 tick 10,881"
+  expect tab.is_visible(
+    "It took 46 days. The old mason did it in 38, and thinks that you could be quicker."
+  )
+}
+
 test "the ending counts the plans that were shown before the win, built or not" {
   set_time_limit(5m)
   tab = open_tab("/")

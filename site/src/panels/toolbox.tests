@@ -1,5 +1,5 @@
 import test_tabs { BrowserTab, css, open_tab, role, wait }
-import ../helpers { follow_hint, introduce_everyone, work }
+import ../helpers { follow_hint, introduce_everyone, play_to, text_of, work }
 
 with test_tabs
 
@@ -52,6 +52,36 @@ test "taking down a landing gives back the stones of all that stood on it" {
   tab.click("Take down Salt Landing")
   expect stones(tab) == "4 stones" and tab.count(css(".stonework .new")) == 0
   expect tab.is_visible("Nothing of yours is standing, and the old stairs have to stay.")
+}
+
+test "once every landing is laid, the line under the tools says so" {
+  tab = open_tab("/")
+  play_to(tab, 2)
+  for name in ["Anchor", "Gull", "Rope", "Salt", "Thyme", "Lemon"] {
+    work(tab, "Landing", "Build {name} Landing")
+  }
+
+  expect stones(tab) == "2 stones" and tab.count(css(".target")) == 0
+  expect text_of(tab, ".advice") == "Every level spot has its landing."
+}
+
+test "Undo takes back just the last 50 jobs" {
+  set_time_limit(5m)
+  tab = open_tab("/")
+  for job in 1..=51 {
+    if job % 2 == 1 {
+      work(tab, "Bench", "Build a bench on Fig Tree Landing")
+    } else {
+      work(tab, "Take down", "Take down the bench on Fig Tree Landing")
+    }
+  }
+
+  for _ in 0..50 {
+    expect tab.is_enabled("Undo")
+    tab.click("Undo")
+  }
+
+  expect tab.is_disabled("Undo") and text_of(tab, ".stones, .when") == "2 stones | Day 1, tick 22"
 }
 
 test "Undo ends once the clock has moved" {
