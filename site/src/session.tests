@@ -249,6 +249,30 @@ test "a game that an earlier version saved is carried on" {
   expect tab.count(css(".neighbor")) == 3 and plans_saved(tab) == 0 and marked(tab) == ""
 }
 
+const full_save = `{"tick":22,"built":[{"bench":33}],"beats":[{"leg":0,"place":{"landing":33},"elapsed":0},{"leg":0,"place":{"landing":33},"elapsed":3}],"meeting_counts":[1],"last_introduction":22,"serial":7,"plans_shown":3,"kept_plans":[[{"first":"baker","second":"widow"},[{"take_down":{"bench":33}}]]]}`
+
+fn open_save(text: Str) -> BrowserTab {
+  tab = open_tab("/")
+  tab.store(:unsent, "village", text, is_heard: false)
+  tab.reload()
+  tab
+}
+
+test "a save is written back just as it was read, but for its serial" {
+  tab = open_save(full_save)
+  tab.press("4")
+  expect tab.stored(:unsent, "village") == full_save.replace(`"serial":7`, `"serial":8`)
+}
+
+test "a kept plan that's been edited to have no jobs can still be thrown away" {
+  tab = open_save(full_save.replace(`{"take_down":{"bench":33}}`, ""))
+  show_kept(tab, "Bruno & Odile")
+  expect text_of(tab, ".answer h4, .answer p")
+    == "His plan for Bruno & Odile, as you kept it | All of it is done already."
+  tab.press_in("No thanks", "enter")
+  expect marked(tab) == ""
+}
+
 fn last_save(tab: BrowserTab) -> Saved {
   json.decode<Saved>(tab.stored(:unsent, "village") else panic("nothing was saved"))
 }

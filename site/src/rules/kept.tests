@@ -79,6 +79,23 @@ test "he says which strangers would lose their date, even if they're the pair th
   expect snag_of(later(22, [:build(:bench(24))]), fig_tree) == :parts(pair)
 }
 
+test "of several things in the way he names a job, then the stones, then a round, then a date" {
+  game = after_jobs_of(3)
+  cut: List<Job> = [:take_down(:flight(6, 15))]
+  dear = cut + [:build(:door(:bakery, 33))]
+  expect snag_of(game, dear + [:build(:bench(11))]) == :impossible(:build(:bench(11)))
+  expect snag_of(game, dear) == :short_of(1)
+
+  // Without his round, Falco would lose his date with Ines too.
+  expect snag_of(game, cut) == :cuts_round(:fisherman)
+}
+
+test "of several people who would lose by it, he names whoever moved in first" {
+  expect snag_of(after_jobs_of(5), [:take_down(:landing(15))]) == :cuts_round(:fisherman)
+  expect snag_of(after_jobs_of(3), [:take_down(:flight(35, 44)), :take_down(:door(:studio, 55))])
+    == :parts(Pair { first: :baker, second: :painter })
+}
+
 test "a sound plan isn't offered if it gives the pair no date" {
   expect snag_of(Game(), [:build(:landing(15))]) == :no_meeting
 
