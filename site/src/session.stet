@@ -1,15 +1,16 @@
 // The game that's being played, and everything that the player can do to it.
-import storage
 import extra/undo
 import widgets/toasts
-import ./rules/game { Game, Saved }
+import ./rules/game { Game }
 import ./rules/kept { Review }
 import ./rules/mason { Advice, Plan }
 import ./rules/meetings { next_meeting }
-import ./rules/plans { Job }
+import ./rules/notebook { Notebook }
+import ./rules/plans
 import ./rules/residents { Pair, Resident }
 import ./rules/tools { Tool }
 import ./rules/village { Piece }
+import ./state/saves
 import ./words
 
 const strolling_ticks_a_second = 5.0
@@ -18,39 +19,17 @@ const news_ticks = 40
 const ticks_between_saves = 20
 const first_pair = Pair { first: :baker, second: :widow }
 
-// Brisk would take over a million years to get here, and the clock has room to go 63 times further.
-const latest_credible_tick = 1 << 50
-
-// Nobody could ask this often either.
-const most_credible_plans = 1 << 50
-
 // The clock never runs while a tool is in hand.
 type Mode = running | paused | building(tool: Tool)
 
 // The mason has either just been asked, or been shown the plan that was kept.
 pub type Answer = fresh(Advice) | kept(Review)
 
-data Progress { game: Game, plans_shown: Size = 0, kept_plans: Map<Pair, List<Job>> = Map() }
-
-// When another tab saves, this one stops its own clock and follows that game. Only the area
-// `:unsent` outlasts a crash of the browser.
-live slot =
-  storage.slot("village", Saved {}, area: :unsent, on.outside_change: switch_to(saved_progress()))
-
-// Earlier versions of the page saved here. It's only read until `slot` has a game.
-live old_slot = storage.slot("village", Saved {})
-live latest_save: Saved? = @slot.found else @old_slot.found
-
-pub var current = saved_progress().game
-
-// How many plans the mason showed before the win, whether or not they were built.
-pub var plans_shown: Size = saved_progress().plans_shown
-
-// The jobs that are kept for later. They're outside the game too, where Undo can't bring them back.
-pub var kept_plans = saved_progress().kept_plans
+pub var current = saves.load().0
+pub var notebook = saves.load().1
 
 // Someone who comes back to a game finds it paused.
-var mode: Mode = if @latest_save is none { :running } else { :paused }
+var mode: Mode = if saves.is_first_visit() { :running } else { :paused }
 pub var is_brisk = false
 
 // The game as it was before each job. This is cleared when the clock moves, so that Undo can put
@@ -93,7 +72,7 @@ tested claim if @plan is some(offered) {
 // Nor is what he says of a kept plan, which is always about the jobs that the open pair has kept.
 tested claim if @answer is some(:kept(said)) {
   @open_pair is some(pair)
-    and @kept_plans.get(pair) is some(jobs)
+    and @notebook.kept_plans.get(pair) is some(jobs)
     and kept.review(@current, pair, jobs) == said
 }
 
@@ -257,20 +236,20 @@ pub fn ask_mason() {
   enter(:paused)
   @news = []
   @answer = :fresh(mason.advise(@current, pair))
-  if @plan is not none and not @current.is_won() { @plans_shown += 1 }
+  if @plan is not none and not @current.is_won() { @notebook.plans_shown += 1 }
   save()
 }
 
 pub fn keep_plan() {
   pair = @open_pair else return
-  if @answer is some(:fresh(:plan(offered))) { @kept_plans[pair] = offered.jobs }
+  if @answer is some(:fresh(:plan(offered))) { @notebook.kept_plans[pair] = offered.jobs }
   @answer = none
   save()
 }
 
 pub fn show_kept_plan() {
   pair = @open_pair else return
-  jobs = @kept_plans.get(pair) else return
+  jobs = @notebook.kept_plans.get(pair) else return
   enter(:paused)
   @news = []
   @answer = :kept(kept.review(@current, pair, jobs))
@@ -294,7 +273,10 @@ pub fn decline_plan() {
 
 // A fresh plan leaves the kept one kept, even if their jobs are the same.
 fn finish_with_plan() {
-  if @answer is some(:kept(_)) and @open_pair is some(pair) { _ = @kept_plans.swap_remove(pair) }
+  if @answer is some(:kept(_)) and @open_pair is some(pair) {
+    _ = @notebook.kept_plans.swap_remove(pair)
+  }
+
   @answer = none
 }
 
@@ -324,7 +306,7 @@ pub fn welcome() {
 }
 
 pub fn start_again() {
-  switch_to(Progress { game: Game() })
+  switch_to(Game(), Notebook {})
   @open_pair = first_pair
   enter(:running)
   save()
@@ -332,41 +314,19 @@ pub fn start_again() {
 
 // If another tab has saved a game that this one hasn't heard of, that game is followed instead.
 fn save() {
-  known = @slot.value
-
-  // Other tabs only hear of a save that differs from the last. With a new serial they hear that
-  // this one has taken over, even if it has only picked up a tool.
-  next = Saved {
-    ..@current.saved(),
-    serial: known.serial +% 1,
-    plans_shown: @plans_shown,
-    kept_plans: @kept_plans,
-  }
-
-  @slot.change(newest => if newest == known or newest.beats.is_empty() { newest = copy next })
-  if @slot.value != next { switch_to(saved_progress()) }
+  if not saves.store(@current, @notebook) { follow_save() }
 }
 
-fn saved_progress() -> Progress {
-  if @latest_save is some(saved) and is_credible(saved) and saved.restored() is some(restored) {
-    // An edited save could name a landing that he has no words for.
-    var named = copy saved.kept_plans
-    named.retain((_, jobs) => jobs.all(job => job.is_on_the_hill()))
-    Progress { game: restored, plans_shown: saved.plans_shown, kept_plans: named }
-  } else {
-    Progress { game: Game() }
-  }
+// When another tab saves, this one stops its own clock and follows that game.
+pub fn follow_save() {
+  (saved, noted) = saves.load()
+  switch_to(saved, noted)
 }
 
-fn is_credible(saved: Saved) -> Bool {
-  saved.tick <= latest_credible_tick and saved.plans_shown <= most_credible_plans
-}
-
-fn switch_to(take other: Progress) {
+fn switch_to(take other: Game, take noted: Notebook) {
   enter(:paused)
-  @plans_shown = other.plans_shown
-  @kept_plans = other.kept_plans
-  @current = other.game
+  @notebook = noted
+  @current = other
   @history.clear()
   @open_pair = none
   @pointed_out = none

@@ -30,7 +30,7 @@ pub view Mason(pair: Pair) {
   <section id="mason" class="mason" aria-label="The mason's advice" tabindex="-1">
     <div class="row">
       <button class="small" on.click={ask(event)}>"Ask the mason about these two"</button>
-      if session.kept_plans.has(pair) {
+      if session.notebook.kept_plans.has(pair) {
         <button class="small" on.click={show_kept(event)}>"Show the kept plan"</button>
       }
     </div>

@@ -62,7 +62,7 @@ view Row(pair: Pair) {
           {words.when(@outlook)}
         </span>
       </span>
-      if session.kept_plans.has(pair) { <span class="kept">"Plan kept"</span> }
+      if session.notebook.kept_plans.has(pair) { <span class="kept">"Plan kept"</span> }
       <Strip>
         <strips.Meetings
           ticks={calendar.meetings_on_strip(session.shown, pair)}

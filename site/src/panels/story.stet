@@ -59,10 +59,10 @@ view Ending(days: Int) {
     }
   </p>
   <p class="credit">
-    if session.plans_shown == 0 {
+    if session.notebook.plans_shown == 0 {
       "No plan of his was needed."
     } else {
-      "He showed you {session.plans_shown.with_noun("plan", "plans")}."
+      "He showed you {session.notebook.plans_shown.with_noun("plan", "plans")}."
     }
   </p>
 }

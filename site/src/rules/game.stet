@@ -1,8 +1,6 @@
 // A game is the village, its clock, and the friendships that have formed so far.
-import json { Json }
 import ./hill { Site }
 import ./meetings { meet_at, next_meeting }
-import ./plans { Job }
 import ./residents { Pair, Resident }
 import ./rounds
 import ./timetable { Beat, Timetable }
@@ -283,23 +281,16 @@ pub fn Game.is_won(self) -> Bool {
 }
 
 // All that's needed to carry a game on. The timetables can be planned again from the beats.
-pub data Saved {
+pub data Snapshot {
   tick: Size = 0,
   built: List<Piece> = [],
   beats: List<Beat> = [],
   // These are in the order of `Game.pairs`.
   meeting_counts: List<Size> = [],
   last_introduction: Size = 0,
-  // This tells one save from the next, and is no part of the game.
-  serial: u32 = 0,
-  // The session keeps these outside the game too, where Undo can't change them.
-  plans_shown: Size = 0,
-  kept_plans: Map<Pair, List<Job>> = Map(),
 }
 
-pub Saved is Json
-
-pub spec fn Saved.describes(self, game: Game) -> Bool {
+pub spec fn Snapshot.describes(self, game: Game) -> Bool {
   @tick == game.tick
     and @last_introduction == game.last_introduction
     and @built == game.village.built
@@ -309,10 +300,10 @@ pub spec fn Saved.describes(self, game: Game) -> Bool {
     and every at, pair in game.pairs() { @meeting_counts[at] == game.times_met(pair) }
 }
 
-pub fn Game.saved(self) -> Saved {
+pub fn Game.snapshot(self) -> Snapshot {
   claim result.describes(self)
 
-  Saved {
+  Snapshot {
     tick: @tick,
     built: @village.built,
     beats: @residents().map(who => @beat(who)),
@@ -335,7 +326,7 @@ pub spec fn Game.carries_on(self, game: Game) -> Bool {
 }
 
 // Returns none if what was saved doesn't add up to a game.
-pub fn Saved.restored(self) -> Game? {
+pub fn Snapshot.restored(self) -> Game? {
   claim every game: Game {
     if @describes(game) { result is some(again) and again.carries_on(game) }
   }

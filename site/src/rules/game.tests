@@ -38,9 +38,9 @@ test "rebuilding in the middle of a chat doesn't count it twice" {
 test "rebuilding leaves people in mid-stride, and they take the new way from the next landing" {
   var game = Game()
   game.run_until(30)
-  before = game.saved().beats
+  before = game.snapshot().beats
   expect game.rebuild(from_pieces([:flight(55, 64)]))
-  expect game.saved().beats == before
+  expect game.snapshot().beats == before
   game.run_until(46)
   expect game.beat(:widow) == Beat { leg: 0, place: :flight(44, 55), elapsed: 0 }
 }
@@ -76,8 +76,8 @@ fn crowded_game(moves: [Move]) -> Game {
     :flight(15, 24), :flight(35, 44), :flight(53, 62), :bench(44),
   ]
   beats = Resident.all.map(who => rounds.at_home(who))
-  saved = Saved { built, beats, meeting_counts: List.filled(21, Size(0)) }
-  var game = saved.restored() else panic("the crowded game can't be restored")
+  snapshot = Snapshot { built, beats, meeting_counts: List.filled(21, Size(0)) }
+  var game = snapshot.restored() else panic("the crowded game can't be restored")
   for move in moves {
     targets = move.tool.targets(game.village)
     if targets.is_empty() { continue }
@@ -113,8 +113,8 @@ test "after any rebuilding, a forecast is the next tick that brings two people t
 
 test "a restored game has the same future as the one that was saved" (moves: [Move; 6]) {
   game = crowded_game(moves)
-  restored = game.saved().restored() else panic("the game can't be restored")
-  expect restored.saved() == game.saved()
+  restored = game.snapshot().restored() else panic("the game can't be restored")
+  expect restored.snapshot() == game.snapshot()
   for who in game.residents() {
     for tick in game.tick..game.tick + 1000 {
       expect restored.timetable(who).beat_at(tick) == game.timetable(who).beat_at(tick)
@@ -123,17 +123,17 @@ test "a restored game has the same future as the one that was saved" (moves: [Mo
 }
 
 test "a save that spends too many stones, or has lost its friendships, isn't restored" {
-  saved = Game().saved()
-  expect Saved { ..saved, built: [:bench(22), :bench(33), :bench(44)] }.restored() is none
-  expect Saved { ..saved, meeting_counts: [] }.restored() is none
+  snapshot = Game().snapshot()
+  expect Snapshot { ..snapshot, built: [:bench(22), :bench(33), :bench(44)] }.restored() is none
+  expect Snapshot { ..snapshot, meeting_counts: [] }.restored() is none
 }
 
 test "whatever piece and places a save names, its game runs to the forecast meeting" (
   piece: Piece,
   beats: [Beat; 2],
 ) {
-  saved = Saved { ..Game().saved(), built: [piece], beats }
-  var game = saved.restored() else panic("one piece is never too dear")
+  snapshot = Snapshot { ..Game().snapshot(), built: [piece], beats }
+  var game = snapshot.restored() else panic("one piece is never too dear")
   forecast = game.forecast(baker_and_widow)
   game.run_until(forecast else 500)
   expect game.times_met(baker_and_widow) == (if forecast is none { 0 } else { 1 })

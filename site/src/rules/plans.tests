@@ -25,7 +25,7 @@ test "only the finished village sends anyone home" {
   cut = carried_out(game, [:take_down(:flight(55, 64))]) else panic("it's sound")
   expect sent_home(game, cut) == [:widow]
   mended = carried_out(game, [:take_down(:flight(55, 64)), :build(:flight(55, 64))])
-  expect mended?.saved() == game.saved()
+  expect mended?.snapshot() == game.snapshot()
 }
 
 test "a plan may leave someone without a round, but may not take one away" {

@@ -139,13 +139,13 @@ pub proof fn ties_ignore_the_order_of_building(one: Village, other: Village, leg
 // A reload isn't a rebuilding, so it mustn't lose anything, or move anyone on any tick to come.
 pub proof fn a_reload_changes_nothing(game: Game, who: Resident, tick: Int) {
   require Int(who) < game.timetables.size and tick >= game.tick
-  claim if game.saved() returns saved and saved.restored() returns restored {
+  claim if game.snapshot() returns snapshot and snapshot.restored() returns restored {
     restored is some(again)
       and again.carries_on(game)
       and again.timetable(who).beat_at(tick) == game.timetable(who).beat_at(tick)
   }
 
-  if game.saved() returns saved and saved.restored() returns some(again) {
+  if game.snapshot() returns snapshot and snapshot.restored() returns some(again) {
     resumes_in_place(game.village, who, game.timetable(who), game.tick)
     same_future(game.village, who, again.timetable(who), game.timetable(who), game.tick, tick)
   }

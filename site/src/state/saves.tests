@@ -1,6 +1,7 @@
 import json
 import test_tabs { BrowserTab, css, open_blank_tab, open_tab, role, wait }
-import ./helpers { ask_about, follow_hint, keep_for, marked, play_to, show_kept, text_of, work }
+import ../helpers { ask_about, follow_hint, keep_for, marked, play_to, show_kept, text_of, work }
+import ../rules/residents { Pair }
 
 with test_tabs
 
@@ -277,7 +278,7 @@ fn last_save(tab: BrowserTab) -> Saved {
   json.decode<Saved>(tab.stored(:unsent, "village") else panic("nothing was saved"))
 }
 
-fn plans_saved(tab: BrowserTab) -> Int { last_save(tab).plans_shown }
+fn plans_saved(tab: BrowserTab) -> Int { last_save(tab).notebook.value.plans_shown }
 
 test "each showing of a plan counts once, and only starting again lowers the count" {
   tab = open_tab("/")
@@ -319,8 +320,11 @@ test "keeping a plan and showing it change nothing else in the save" {
   for label in ["Keep it for later", "Show the kept plan", "Keep it for later"] {
     tab.click(label)
     after = last_save(tab)
-    expect after.kept_plans.get(first_pair) == [:take_down(:bench(33)), :build(:bench(44))]
-    expect Saved { ..after, serial: before.serial, kept_plans: Map() } == before
+    noted = after.notebook.value
+    expect noted.kept_plans.get(Pair { first: :baker, second: :widow })
+      == [:take_down(:bench(33)), :build(:bench(44))]
+    without_plans = Flat(Notebook { ..noted, kept_plans: Map() })
+    expect Saved { ..after, serial: before.serial, notebook: without_plans } == before
   }
 }
 
