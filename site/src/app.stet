@@ -3,8 +3,8 @@ import widgets/toasts
 import ./keys
 import ./panels/clock
 import ./panels/footer { Footer }
+import ./panels/greetings { Greetings }
 import ./panels/neighbors { Neighbors }
-import ./panels/news { News }
 import ./panels/pairs { Calendar }
 import ./panels/story { Story }
 import ./panels/toolbox { Toolbox }
@@ -34,7 +34,7 @@ view Page() {
     <div class="middle">
       <div class="stage" class.chalked={session.plan is not none}>
         <Frame><Scene/></Frame>
-        <News/>
+        <Greetings/>
       </div>
       <Toolbox/>
     </div>

@@ -4,18 +4,17 @@ import widgets/toasts
 import ./rules/game { Game }
 import ./rules/kept { Review }
 import ./rules/mason { Advice, Plan }
-import ./rules/meetings { next_meeting }
 import ./rules/notebook { Notebook }
 import ./rules/plans
 import ./rules/residents { Pair, Resident }
 import ./rules/tools { Tool }
 import ./rules/village { Piece }
+import ./state/greetings
 import ./state/saves
 import ./words
 
 const strolling_ticks_a_second = 5.0
 const brisk_ticks_a_second = 25.0
-const news_ticks = 40
 const ticks_between_saves = 20
 const first_pair = Pair { first: :baker, second: :widow }
 
@@ -75,9 +74,6 @@ tested claim if @answer is some(:kept(said)) {
     and @notebook.kept_plans.get(pair) is some(jobs)
     and kept.review(@current, pair, jobs) == said
 }
-
-// The pairs who have just met for the first time, earliest first. Only the first one is shown.
-pub var news = List<Pair>()
 
 // How much of the current tick has gone by. Only the picture uses this.
 pub var tick_share = 0.0
@@ -141,30 +137,12 @@ fn run_until(end: Size) {
   (start, strangers) = (@current.tick, @current.strangers())
   @current.run_until(end)
   @history.clear()
-  introduced = strangers.filter(pair => @current.times_met(pair) > 0)
-  if not introduced.is_empty() {
-    // The greeting that's showing makes way, but any that haven't been seen keep their turn.
-    next_greeting()
-    @news += introduced.sorted_by(pair => first_meeting(pair, start))
-  } else if end > @current.last_introduction + news_ticks {
-    @news = []
-  }
+  greetings.catch_up(@current, start, strangers)
 }
-
-fn first_meeting(pair: Pair, start: Int) -> Int {
-  next_meeting(@current.timetable(pair.first), @current.timetable(pair.second), start)
-    else panic("they've met since then")
-}
-
-pub fn next_greeting() {
-  if not @news.is_empty() { @news.remove(0) }
-}
-
-pub fn close_greetings() { @news = [] }
 
 fn enter(next: Mode) {
   // The caption would hide the lowest targets.
-  if next is :building(_) { @news = [] }
+  if next is :building(_) { greetings.close() }
   @mode = next
   @tick_share = 0.0
   @considered = none
@@ -186,7 +164,7 @@ pub fn skip_to(meeting: Int?) {
   enter(:paused)
 
   // A skip greets just those whom it introduces, so no older greeting waits ahead of theirs.
-  @news.truncate(1)
+  greetings.drop_unseen()
   run_until(end)
   save()
 }
@@ -234,7 +212,7 @@ pub fn ask_mason() {
   // A second press would only count the same showing twice.
   if @answer is some(:fresh(:plan(_))) { return }
   enter(:paused)
-  @news = []
+  greetings.close()
   @answer = :fresh(mason.advise(@current, pair))
   if @plan is not none and not @current.is_won() { @notebook.plans_shown += 1 }
   save()
@@ -251,7 +229,7 @@ pub fn show_kept_plan() {
   pair = @open_pair else return
   jobs = @notebook.kept_plans.get(pair) else return
   enter(:paused)
-  @news = []
+  greetings.close()
   @answer = :kept(kept.review(@current, pair, jobs))
   save()
 }
@@ -299,7 +277,7 @@ pub fn welcome() {
   newcomer = @current.newcomer() else return
   @current.welcome()
   @history.clear()
-  @news = []
+  greetings.close()
   @open_pair = Pair { first: :baker, second: newcomer }
   enter(:paused)
   save()
@@ -330,5 +308,5 @@ fn switch_to(take other: Game, take noted: Notebook) {
   @history.clear()
   @open_pair = none
   @pointed_out = none
-  @news = []
+  greetings.close()
 }

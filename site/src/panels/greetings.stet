@@ -2,12 +2,12 @@
 import icons { Icon }
 import ../chapters
 import ../picture/people { Portrait }
-import ../session
+import ../state/greetings
 
-pub view News() {
+pub view Greetings() {
   // The focus falls back to this element when a button that had it goes.
-  <div class="news" role="log" tabindex="-1">
-    if session.news.first() is some(pair) {
+  <div class="greetings" role="log" tabindex="-1">
+    if greetings.queue.first() is some(pair) {
       <div class="greeting">
         <Portrait who={pair.first}/>
         <p>
@@ -15,16 +15,12 @@ pub view News() {
           <q>{chapters.greeting(pair.first, pair.second)}</q>
         </p>
         <Portrait who={pair.second}/>
-        if session.news.size > 1 {
-          <button class="small" aria-label="Next greeting" on.click={session.next_greeting()}>
+        if greetings.queue.size > 1 {
+          <button class="small" aria-label="Next greeting" on.click={greetings.show_next()}>
             "Next"
           </button>
         }
-        <button
-          class="ghost icon"
-          aria-label="Close the greetings"
-          on.click={session.close_greetings()}
-        >
+        <button class="ghost icon" aria-label="Close the greetings" on.click={greetings.close()}>
           <Icon name={icons.x}/>
         </button>
       </div>
