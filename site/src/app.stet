@@ -12,6 +12,7 @@ import ./picture/frame { Frame }
 import ./picture/scene { Scene }
 import ./presses
 import ./session
+import ./state/advice
 
 // Whichever button it lands on, a stray second press never builds, refuses or keeps a plan.
 claim before session.build_plan() { presses.is_meant returned true }
@@ -32,7 +33,7 @@ view Page() {
       </div>
     </div>
     <div class="middle">
-      <div class="stage" class.chalked={session.plan is not none}>
+      <div class="stage" class.chalked={advice.plan is not none}>
         <Frame><Scene/></Frame>
         <Greetings/>
       </div>

@@ -2,13 +2,14 @@
 import extra/undo
 import widgets/toasts
 import ./rules/game { Game }
-import ./rules/kept { Review }
-import ./rules/mason { Advice, Plan }
+import ./rules/kept
+import ./rules/mason
 import ./rules/notebook { Notebook }
 import ./rules/plans
 import ./rules/residents { Pair, Resident }
 import ./rules/tools { Tool }
 import ./rules/village { Piece }
+import ./state/advice
 import ./state/greetings
 import ./state/saves
 import ./words
@@ -21,11 +22,26 @@ const first_pair = Pair { first: :baker, second: :widow }
 // The clock never runs while a tool is in hand.
 type Mode = running | paused | building(tool: Tool)
 
-// The mason has either just been asked, or been shown the plan that was kept.
-pub type Answer = fresh(Advice) | kept(Review)
+// Every move drops the mason's answer, and some close the greetings too. A job isn't listed, since
+// picking up its tool has done both. Otherwise greetings only go by being read or growing old.
+table Move      | closes_greetings: Bool {
+  play_or_pause | false
+  skip          | false
+  undo          | false
+  toggle_row    | false
+  settle_plan   | false  // Build it, No thanks, or Keep it for later.
+  toggle_tool   | true   // The caption would hide the lowest targets.
+  consult_mason | true
+  welcome       | true
+  switch_game   | true
+}
+
+fn clear_for(move: Move) {
+  advice.drop_answer()
+  if move.closes_greetings { greetings.close() }
+}
 
 pub var current = saves.load().0
-pub var notebook = saves.load().1
 
 // Someone who comes back to a game finds it paused.
 var mode: Mode = if saves.is_first_visit() { :running } else { :paused }
@@ -53,25 +69,17 @@ pub var considered: Piece? = none
 pub var open_pair: Pair? = if @current.timetables.size == 2 { first_pair } else { none }
 var pointed_out: Resident? = none
 
-// What the mason says about the open pair. It's dropped before anything changes the game.
-pub var answer: Answer? = none
-
-pub live plan: Plan? = match @answer {
-  some(:fresh(:plan(offered))) | some(:kept(Review { verdict: :ready(offered), .. })) => offered
-  else => none
-}
-
 // A plan that's on offer is never stale. Page tests check this after every event.
-tested claim if @plan is some(offered) {
+tested claim if advice.plan is some(offered) {
   @mode == :paused
     and @open_pair is some(pair)
     and mason.checked(@current, pair, offered.jobs) == offered
 }
 
 // Nor is what he says of a kept plan, which is always about the jobs that the open pair has kept.
-tested claim if @answer is some(:kept(said)) {
+tested claim if advice.answer is some(:kept(said)) {
   @open_pair is some(pair)
-    and @notebook.kept_plans.get(pair) is some(jobs)
+    and advice.notebook.kept_plans.get(pair) is some(jobs)
     and kept.review(@current, pair, jobs) == said
 }
 
@@ -141,15 +149,13 @@ fn run_until(end: Size) {
 }
 
 fn enter(next: Mode) {
-  // The caption would hide the lowest targets.
-  if next is :building(_) { greetings.close() }
   @mode = next
   @tick_share = 0.0
   @considered = none
-  @answer = none
 }
 
 pub fn toggle_clock() {
+  clear_for(:play_or_pause)
   enter(if @is_running { :paused } else { :running })
   save()
 }
@@ -161,6 +167,7 @@ pub fn stop_clock() {
 // Runs through every tick up to a meeting, and stops there.
 pub fn skip_to(meeting: Int?) {
   end = meeting else return
+  clear_for(:skip)
   enter(:paused)
 
   // A skip greets just those whom it introduces, so no older greeting waits ahead of theirs.
@@ -172,6 +179,7 @@ pub fn skip_to(meeting: Int?) {
 pub fn toggle_brisk() { @is_brisk = not @is_brisk }
 
 pub fn toggle_tool(chosen: Tool) {
+  clear_for(:toggle_tool)
   enter(if @tool == chosen { :paused } else { :building(chosen) })
   save()
 }
@@ -200,9 +208,9 @@ pub fn use_tool(piece: Piece) {
 }
 
 pub fn undo_job() {
+  clear_for(:undo)
   @history.undo(edit @current)
   @considered = none
-  @answer = none
   save()
 }
 
@@ -210,32 +218,29 @@ pub fn ask_mason() {
   pair = @open_pair else return
 
   // A second press would only count the same showing twice.
-  if @answer is some(:fresh(:plan(_))) { return }
+  if advice.fresh_plan is not none { return }
+  clear_for(:consult_mason)
   enter(:paused)
-  greetings.close()
-  @answer = :fresh(mason.advise(@current, pair))
-  if @plan is not none and not @current.is_won() { @notebook.plans_shown += 1 }
-  save()
-}
-
-pub fn keep_plan() {
-  pair = @open_pair else return
-  if @answer is some(:fresh(:plan(offered))) { @notebook.kept_plans[pair] = offered.jobs }
-  @answer = none
+  advice.ask(@current, pair)
   save()
 }
 
 pub fn show_kept_plan() {
   pair = @open_pair else return
-  jobs = @notebook.kept_plans.get(pair) else return
+  clear_for(:consult_mason)
   enter(:paused)
-  greetings.close()
-  @answer = :kept(kept.review(@current, pair, jobs))
+  advice.show_kept(@current, pair)
+  save()
+}
+
+pub fn keep_plan() {
+  advice.keep(@open_pair else return)
+  clear_for(:settle_plan)
   save()
 }
 
 pub fn build_plan() {
-  offered = @plan else return
+  offered = advice.plan else return
   after = plans.carried_out(@current, offered.jobs) else panic("a stale plan is always dropped")
   @history.record(@current)
   @current = after
@@ -244,40 +249,36 @@ pub fn build_plan() {
 }
 
 pub fn decline_plan() {
-  was_kept = @answer is some(:kept(_))
+  was_kept = advice.is_about_kept_plan
   finish_with_plan()
   if was_kept { save() }
 }
 
-// A fresh plan leaves the kept one kept, even if their jobs are the same.
 fn finish_with_plan() {
-  if @answer is some(:kept(_)) and @open_pair is some(pair) {
-    _ = @notebook.kept_plans.swap_remove(pair)
-  }
-
-  @answer = none
+  if @open_pair is some(pair) { advice.use_up(pair) }
+  clear_for(:settle_plan)
 }
 
 // The game as it would be after the job or the plan that's being considered.
 fn sketch() -> Game? {
-  if @plan is some(offered) { return plans.carried_out(@current, offered.jobs) }
+  if advice.plan is some(offered) { return plans.carried_out(@current, offered.jobs) }
   rebuilt = (try @tool).applied(@village, try @considered)
   var trial = copy @current
   if trial.rebuild(rebuilt) { trial } else { none }
 }
 
 pub fn toggle_pair(pair: Pair) {
+  clear_for(:toggle_row)
   @open_pair = if @open_pair == pair { none } else { pair }
-  @answer = none
 }
 
 pub fn point_out(who: Resident?) { @pointed_out = who }
 
 pub fn welcome() {
   newcomer = @current.newcomer() else return
+  clear_for(:welcome)
   @current.welcome()
   @history.clear()
-  greetings.close()
   @open_pair = Pair { first: :baker, second: newcomer }
   enter(:paused)
   save()
@@ -292,7 +293,7 @@ pub fn start_again() {
 
 // If another tab has saved a game that this one hasn't heard of, that game is followed instead.
 fn save() {
-  if not saves.store(@current, @notebook) { follow_save() }
+  if not saves.store(@current, advice.notebook) { follow_save() }
 }
 
 // When another tab saves, this one stops its own clock and follows that game.
@@ -302,11 +303,11 @@ pub fn follow_save() {
 }
 
 fn switch_to(take other: Game, take noted: Notebook) {
+  clear_for(:switch_game)
   enter(:paused)
-  @notebook = noted
+  advice.switch_to(noted)
   @current = other
   @history.clear()
   @open_pair = none
   @pointed_out = none
-  greetings.close()
 }

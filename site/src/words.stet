@@ -19,7 +19,7 @@ pub table tool_name(tool: Tool) -> Str {
   :take_down       => "Take down"
 }
 
-pub fn tool_advice(tool: Tool) -> Text {
+pub fn tool_purpose(tool: Tool) -> Text {
   match tool {
     :build(:flight) =>
       "A flight joins two landings. People take it if it saves steps, and may in a tie."

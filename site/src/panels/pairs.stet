@@ -5,8 +5,9 @@ import ../rules/calendar { Outlook }
 import ../rules/hill
 import ../rules/residents { Pair }
 import ../session
+import ../state/advice
 import ../words
-import ./advice { Mason }
+import ./answer { Mason }
 import ./strips { Strip }
 
 pub view Calendar() {
@@ -62,7 +63,7 @@ view Row(pair: Pair) {
           {words.when(@outlook)}
         </span>
       </span>
-      if session.notebook.kept_plans.has(pair) { <span class="kept">"Plan kept"</span> }
+      if advice.notebook.kept_plans.has(pair) { <span class="kept">"Plan kept"</span> }
       <Strip>
         <strips.Meetings
           ticks={calendar.meetings_on_strip(session.shown, pair)}
@@ -102,12 +103,12 @@ view Details(pair: Pair, outlook: Outlook) {
 
 view Skip(pair: Pair) {
   // A skip drops the mason's plan, so it doesn't go to the date that the row is previewing.
-  if session.plan is not none {
+  if advice.plan is not none {
     <p class="unplanned">
       "Without the plan: {words.when(calendar.outlook(session.current, pair))}"
     </p>
   }
-  if session.plan is none or session.current.forecast(pair) is not none {
+  if advice.plan is none or session.current.forecast(pair) is not none {
     <button
       class="small"
       on.click={if presses.is_meant(event) { session.skip_to(session.current.forecast(pair)) }}

@@ -4,6 +4,7 @@ import ../picture/people { Portrait }
 import ../rules/game { allowance, day_of }
 import ../rules/residents { Resident }
 import ../session
+import ../state/advice
 
 pub view Story() {
   live newest = session.residents[session.residents.size - 1]
@@ -59,10 +60,10 @@ view Ending(days: Int) {
     }
   </p>
   <p class="credit">
-    if session.notebook.plans_shown == 0 {
+    if advice.notebook.plans_shown == 0 {
       "No plan of his was needed."
     } else {
-      "He showed you {session.notebook.plans_shown.with_noun("plan", "plans")}."
+      "He showed you {advice.notebook.plans_shown.with_noun("plan", "plans")}."
     }
   </p>
 }

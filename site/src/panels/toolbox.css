@@ -6,7 +6,7 @@ small { display: block; font-size: 0.72rem; font-weight: 400; color: inherit; op
 .glyph { flex: none; width: 1.4rem; height: 1.4rem; fill: none; stroke: currentColor; stroke-width: 1.8; stroke-linecap: round; stroke-linejoin: round }
 .stones { align-self: center; width: 3rem; margin: 0; font-size: 0.78rem; text-align: center }
 .stones strong { display: block; font: 700 1.7rem/1 var(--font-heading) }
-.advice { min-height: 2.7em; margin: 0.5rem 0 0; line-height: 1.35; text-align: center }
+.tip { min-height: 2.7em; margin: 0.5rem 0 0; line-height: 1.35; text-align: center }
 
 @container (width < 37rem) {
   .tools { gap: 0.25rem }

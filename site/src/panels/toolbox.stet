@@ -2,6 +2,7 @@
 import icons { Icon }
 import ../rules/tools { Tool }
 import ../session
+import ../state/advice
 import ../words
 
 pub const all_tools: List<Tool> = [
@@ -29,7 +30,7 @@ pub view Toolbox() {
         <span>"Undo"</span>
       </button>
     </div>
-    <p class="advice" role="status">{advice()}</p>
+    <p class="tip" role="status">{tip()}</p>
   </section>
 }
 
@@ -47,8 +48,8 @@ view ToolButton(tool: Tool) {
   </button>
 }
 
-fn advice() -> Text {
-  if session.plan is not none {
+fn tip() -> Text {
+  if advice.plan is not none {
     return "In the mason's chalk, a green + goes up and a red × comes down. The rest stays."
   }
 
@@ -60,6 +61,6 @@ fn advice() -> Text {
   if tool.targets(session.village).is_empty() {
     words.no_targets(tool)
   } else {
-    words.tool_advice(tool)
+    words.tool_purpose(tool)
   }
 }

@@ -62,7 +62,7 @@ test "once every landing is laid, the line under the tools says so" {
   }
 
   expect stones(tab) == "2 stones" and tab.count(css(".target")) == 0
-  expect text_of(tab, ".advice") == "Every level spot has its landing."
+  expect text_of(tab, ".tip") == "Every level spot has its landing."
 }
 
 test "Undo takes back just the last 50 jobs" {

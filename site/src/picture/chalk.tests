@@ -14,7 +14,7 @@ test "the chalk marks what goes up and what comes down, and the routes preview i
   (trail, stonework) = (tab.attribute(widows_trail, "d"), text_of(tab, ".stonework"))
   ask_about(tab, "Falco & Ines")
   expect tab.count(css(".chalk .piece")) == 2 and text_of(tab, ".stonework") == stonework
-  expect tab.has_text(css(".advice"), "a green + goes up")
+  expect tab.has_text(css(".tip"), "a green + goes up")
 
   // These are over Halfway, and midway from Millstone to Swallow.
   expect sign_of(tab, ".coming-down:has(.is-bench)") == "translate(585.0 401.0)"

@@ -1,6 +1,7 @@
 // Puts the picture together, from the back to the front.
 import ../rules/village { all_pieces }
 import ../session
+import ../state/advice
 import ./buildings { Buildings }
 import ./chalk { Chalk }
 import ./frame
@@ -31,13 +32,13 @@ pub view Scene() {
       <rect class="dusk" width={geometry.width} height={geometry.height} opacity={@darkness * 0.4}/>
       <Garlands/>
       <Buildings residents={session.residents}/>
-      if session.plan is not none {
+      if advice.plan is not none {
         <rect class="slate" width={geometry.width} height={geometry.height}/>
       }
       <Trails/>
       <Stonework/>
       for who in session.residents { <Walker who={who}/> }
-      if session.plan is not none { <Chalk/> }
+      if advice.plan is not none { <Chalk/> }
       <Hearts/>
       if session.current.is_won() { <Lanterns/> }
     </g>

@@ -7,6 +7,7 @@ import ../rules/mason { Plan }
 import ../rules/plans
 import ../rules/residents { Pair }
 import ../session
+import ../state/advice
 import ../words
 
 pub view Mason(pair: Pair) {
@@ -21,7 +22,7 @@ pub view Mason(pair: Pair) {
   }
 
   fn present_answer(click: PointerEvent) {
-    if session.plan is not none { frame.show_all() }
+    if advice.plan is not none { frame.show_all() }
     Window.scroll_into_view("mason")
     presses.note_asking(click)
   }
@@ -30,12 +31,12 @@ pub view Mason(pair: Pair) {
   <section id="mason" class="mason" aria-label="The mason's advice" tabindex="-1">
     <div class="row">
       <button class="small" on.click={ask(event)}>"Ask the mason about these two"</button>
-      if session.notebook.kept_plans.has(pair) {
+      if advice.notebook.kept_plans.has(pair) {
         <button class="small" on.click={show_kept(event)}>"Show the kept plan"</button>
       }
     </div>
-    <div class="answer" class.given={session.answer is not none} aria-live="polite">
-      match session.answer {
+    <div class="answer" class.given={advice.answer is not none} aria-live="polite">
+      match advice.answer {
         some(:fresh(:plan(plan))) => {
           <Jobs entries={plan.jobs.map(job => Entry { job, is_done: false })} pair={pair}/>
           <Offer plan={plan} pair={pair}/>
@@ -72,7 +73,7 @@ view Offer(plan: Plan, pair: Pair) {
 view Jobs(entries: List<Entry>, pair: Pair) {
   <h4>
     "His plan for {words.names(pair)}"
-    if session.answer is some(:kept(_)) { ", as you kept it" }
+    if advice.answer is some(:kept(_)) { ", as you kept it" }
   </h4>
   <ol>
     for at, entry in entries key at {
@@ -86,7 +87,7 @@ view Jobs(entries: List<Entry>, pair: Pair) {
 
 view Choices() {
   <div class="row">
-    if session.plan is not none {
+    if advice.plan is not none {
       <button class="primary" on.click={if presses.is_meant(event) { session.build_plan() }}>
         "Build it"
       </button>
