@@ -11,13 +11,13 @@ import ./panels/toolbox { Toolbox }
 import ./picture/frame { Frame }
 import ./picture/scene { Scene }
 import ./presses
-import ./session
 import ./state/advice
+import ./state/moves
 
 // Whichever button it lands on, a stray second press never builds, refuses or keeps a plan.
-claim before session.build_plan() { presses.is_meant returned true }
-claim before session.decline_plan() { presses.is_meant returned true }
-claim before session.keep_plan() { presses.is_meant returned true }
+claim before moves.build_plan(_) { presses.is_meant returned true }
+claim before moves.decline_plan(_) { presses.is_meant returned true }
+claim before moves.keep_plan(_) { presses.is_meant returned true }
 
 view Page() {
   <main class="light" on.keydown={keys.press(event)}>

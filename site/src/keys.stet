@@ -3,7 +3,9 @@ import widgets/shortcuts { Command }
 import ./panels/toolbox { all_tools }
 import ./rules/calendar
 import ./rules/tools { Tool }
-import ./session
+import ./state/mode
+import ./state/moves
+import ./state/session
 import ./words
 
 pub type Shortcut = pick_up(tool: Tool) | put_down | undo | play | skip
@@ -24,10 +26,10 @@ var listener = shortcuts.Listener()
 pub fn press(event: KeyEvent) {
   shortcut = @listener.press(event, commands) else return
   match shortcut {
-    :pick_up(tool) => session.toggle_tool(tool)
-    :put_down => if session.tool is some(tool) { session.toggle_tool(tool) }
-    :undo => session.undo_job()
-    :play => session.toggle_clock()
-    :skip => session.skip_to(calendar.next_introduction(session.current))
+    :pick_up(tool) => moves.toggle_tool(tool)
+    :put_down => if mode.tool is some(tool) { moves.toggle_tool(tool) }
+    :undo => moves.undo_job()
+    :play => moves.toggle_clock()
+    :skip => moves.skip_to(calendar.next_introduction(session.current))
   }
 }

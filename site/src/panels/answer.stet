@@ -6,18 +6,20 @@ import ../rules/kept { Entry }
 import ../rules/mason { Plan }
 import ../rules/plans
 import ../rules/residents { Pair }
-import ../session
 import ../state/advice
+import ../state/moves
+import ../state/preview
+import ../state/session
 import ../words
 
 pub view Mason(pair: Pair) {
   fn ask(click: PointerEvent) {
-    session.ask_mason()
+    moves.ask_mason(pair)
     present_answer(click)
   }
 
   fn show_kept(click: PointerEvent) {
-    session.show_kept_plan()
+    moves.show_kept_plan(pair)
     present_answer(click)
   }
 
@@ -40,7 +42,7 @@ pub view Mason(pair: Pair) {
         some(:fresh(:plan(plan))) => {
           <Jobs entries={plan.jobs.map(job => Entry { job, is_done: false })} pair={pair}/>
           <Offer plan={plan} pair={pair}/>
-          <Choices/>
+          <Choices pair={pair}/>
         }
         some(:fresh(:wait)) => {
           date = words.when(calendar.outlook(session.current, pair)).lower_ascii()
@@ -54,7 +56,7 @@ pub view Mason(pair: Pair) {
             :snagged(snag) => <p class="snag">{words.snag(snag)}</p>
             :all_done => <p>"All of it is done already."</p>
           }
-          <Choices/>
+          <Choices pair={pair}/>
         }
         none => {}
       }
@@ -63,8 +65,8 @@ pub view Mason(pair: Pair) {
 }
 
 view Offer(plan: Plan, pair: Pair) {
-  <p>{words.promise(plan, session.shown.stones_left())}</p>
-  <p>{words.sent_home(plans.sent_home(session.current, session.shown))}</p>
+  <p>{words.promise(plan, preview.shown.stones_left())}</p>
+  <p>{words.sent_home(plans.sent_home(session.current, preview.shown))}</p>
   if words.warning(plan, session.current.forecast(pair)) is some(warning) {
     <p class="snag">{warning}</p>
   }
@@ -85,17 +87,17 @@ view Jobs(entries: List<Entry>, pair: Pair) {
   </ol>
 }
 
-view Choices() {
+view Choices(pair: Pair) {
   <div class="row">
     if advice.plan is not none {
-      <button class="primary" on.click={if presses.is_meant(event) { session.build_plan() }}>
+      <button class="primary" on.click={if presses.is_meant(event) { moves.build_plan(pair) }}>
         "Build it"
       </button>
     }
-    <button on.click={if presses.is_meant(event) { session.decline_plan() }}>
+    <button on.click={if presses.is_meant(event) { moves.decline_plan(pair) }}>
       "No thanks"
     </button>
-    <button on.click={if presses.is_meant(event) { session.keep_plan() }}>
+    <button on.click={if presses.is_meant(event) { moves.keep_plan(pair) }}>
       "Keep it for later"
     </button>
   </div>

@@ -3,7 +3,10 @@ import icons { Icon }
 import ../presses
 import ../rules/calendar
 import ../rules/game { day_of }
-import ../session
+import ../state/mode
+import ../state/moves
+import ../state/pace
+import ../state/session
 
 pub view Controls() {
   live introduction = calendar.next_introduction(session.current)
@@ -13,18 +16,18 @@ pub view Controls() {
       <strong>"Day {day_of(session.tick)}"</strong>" "
       <span>"tick {session.tick.with_commas()}"</span>
     </p>
-    <button class="play" on.click={session.toggle_clock()}>
-      <Icon name={if session.is_running { icons.pause } else { icons.play }}/>
-      if session.is_running { "Pause" } else { "Play" }
+    <button class="play" on.click={moves.toggle_clock()}>
+      <Icon name={if mode.is_running { icons.pause } else { icons.play }}/>
+      if mode.is_running { "Pause" } else { "Play" }
     </button>
-    <button aria-pressed={session.is_brisk} on.click={session.toggle_brisk()}>
+    <button aria-pressed={pace.is_brisk} on.click={pace.toggle_brisk()}>
       <Icon name={icons.fast_forward}/>"Brisk"
     </button>
     <button
       class="skip"
       class.primary={@introduction is not none}
       disabled={@introduction is none}
-      on.click={if presses.is_meant(event) { session.skip_to(@introduction) }}
+      on.click={if presses.is_meant(event) { moves.skip_to(@introduction) }}
     >
       <Icon name={icons.skip_forward}/>"Skip to the next introduction"
     </button>

@@ -1,13 +1,13 @@
 // The controls that are seldom needed.
 import icons { Icon }
 import widgets/dialog
-import ../session
+import ../state/moves
 import ./help { Help }
 
 action ask_to_start_again() {
   skip if running
 
-  session.stop_clock()
+  moves.stop_clock()
   detail = "Everything that you've built comes down, and everyone is a stranger again."
   if await dialog.confirm(
     "Start again?",
@@ -15,7 +15,7 @@ action ask_to_start_again() {
     accept: "Clear the hillside",
     is_destructive: true,
   ) {
-    session.start_again()
+    moves.start_again()
   }
 }
 
@@ -23,7 +23,7 @@ pub view Footer() {
   var shows_help = false
 
   fn show_help() {
-    session.stop_clock()
+    moves.stop_clock()
     @shows_help = true
   }
 

@@ -3,7 +3,8 @@ import ../picture/people { Portrait }
 import ../rules/game { Game }
 import ../rules/residents { Resident }
 import ../rules/rounds
-import ../session
+import ../state/preview
+import ../state/session
 import ../words
 
 pub view Neighbors() {
@@ -21,15 +22,15 @@ fn round_ticks(game: Game, who: Resident) -> Int {
 
 view Neighbor(who: Resident) {
   live ticks = round_ticks(session.current, who)
-  live sketched_ticks = round_ticks(session.shown, who)
+  live sketched_ticks = round_ticks(preview.shown, who)
 
   <li
     class="neighbor who-{who.name}"
     tabindex="0"
-    on.pointerenter={session.point_out(who)}
-    on.pointerleave={session.point_out(none)}
-    on.focus={session.point_out(who)}
-    on.blur={session.point_out(none)}
+    on.pointerenter={preview.point_out(who)}
+    on.pointerleave={preview.point_out(none)}
+    on.focus={preview.point_out(who)}
+    on.blur={preview.point_out(none)}
   >
     <Portrait who={who}/>
     <div>
@@ -44,7 +45,7 @@ view Neighbor(who: Resident) {
           </span>
         }
       </p>
-      if rounds.blocked_leg(session.shown_village, who) is some(leg) {
+      if rounds.blocked_leg(preview.shown_village, who) is some(leg) {
         <small class="errands blocked">"No way from {leg.from.label} to {leg.to.label}"</small>
       } else {
         <small class="errands">{words.errands(who)}</small>

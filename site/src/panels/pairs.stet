@@ -4,8 +4,10 @@ import ../presses
 import ../rules/calendar { Outlook }
 import ../rules/hill
 import ../rules/residents { Pair }
-import ../session
 import ../state/advice
+import ../state/moves
+import ../state/preview
+import ../state/session
 import ../words
 import ./answer { Mason }
 import ./strips { Strip }
@@ -13,9 +15,9 @@ import ./strips { Strip }
 pub view Calendar() {
   live strangers = session.current.strangers()
 
-  <section class="calendar" class.sketching={session.is_sketching} aria-label="Calendar">
+  <section class="calendar" class.sketching={preview.is_sketching} aria-label="Calendar">
     <h2>
-      if session.is_sketching { "If you do that…" } else { "Who meets when" }
+      if preview.is_sketching { "If you do that…" } else { "Who meets when" }
     </h2>
     <div class="rows">
       <div class="pinned"><strips.Ruler/></div>
@@ -42,17 +44,17 @@ fn shift(from: Int?, to: Int?) -> Shift {
 }
 
 view Row(pair: Pair) {
-  live outlook = calendar.outlook(session.shown, pair)
+  live outlook = calendar.outlook(preview.shown, pair)
   live times_met = session.current.times_met(pair)
-  live is_open = session.open_pair == pair
-  live moved = if session.is_sketching {
-    shift(session.current.forecast(pair), session.shown.forecast(pair))
+  live is_open = preview.open_pair == pair
+  live moved = if preview.is_sketching {
+    shift(session.current.forecast(pair), preview.shown.forecast(pair))
   } else {
     Shift.unmoved
   }
 
   <li class.open={@is_open}>
-    <button class="plain pair" aria-expanded={@is_open} on.click={session.toggle_pair(pair)}>
+    <button class="plain pair" aria-expanded={@is_open} on.click={moves.toggle_row(pair)}>
       <span class="summary">
         <span class="faces"><Portrait who={pair.first}/><Portrait who={pair.second}/></span>
         <span class="names">{words.names(pair)}</span>
@@ -66,7 +68,7 @@ view Row(pair: Pair) {
       if advice.notebook.kept_plans.has(pair) { <span class="kept">"Plan kept"</span> }
       <Strip>
         <strips.Meetings
-          ticks={calendar.meetings_on_strip(session.shown, pair)}
+          ticks={calendar.meetings_on_strip(preview.shown, pair)}
           has_later={@outlook is :meeting(_, _)}
         />
       </Strip>
@@ -81,7 +83,7 @@ view Details(pair: Pair, outlook: Outlook) {
     <p class="progress">{words.progress(session.current.times_met(pair))}</p>
     <p class="explanation">{words.explanation(outlook, session.tick)}</p>
     <Mason pair={pair}/>
-    for at, site in calendar.common_landings(session.shown, pair) key site {
+    for at, site in calendar.common_landings(preview.shown, pair) key site {
       <div class="lane">
         <small>
           <span>{hill.landing_name(site)}</span> if at == 0 { <Legend pair={pair}/> }
@@ -90,7 +92,7 @@ view Details(pair: Pair, outlook: Outlook) {
           for who in [pair.first, pair.second] {
             <strips.Stays
               who={who}
-              stays={calendar.stays_on_strip(session.shown, who, site)}
+              stays={calendar.stays_on_strip(preview.shown, who, site)}
               is_lower={who == pair.second}
             />
           }
@@ -111,7 +113,7 @@ view Skip(pair: Pair) {
   if advice.plan is none or session.current.forecast(pair) is not none {
     <button
       class="small"
-      on.click={if presses.is_meant(event) { session.skip_to(session.current.forecast(pair)) }}
+      on.click={if presses.is_meant(event) { moves.skip_to(session.current.forecast(pair)) }}
     >
       "Skip to their meeting"
     </button>

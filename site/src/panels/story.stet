@@ -3,8 +3,9 @@ import ../chapters
 import ../picture/people { Portrait }
 import ../rules/game { allowance, day_of }
 import ../rules/residents { Resident }
-import ../session
 import ../state/advice
+import ../state/moves
+import ../state/session
 
 pub view Story() {
   live newest = session.residents[session.residents.size - 1]
@@ -41,7 +42,7 @@ view Arrival(newcomer: Resident) {
   <p>
     "Word has got round. {newcomer.called} the {newcomer.name} would like to take {newcomer.home.label}, and brings {@gift} stones."
   </p>
-  <button class="primary" on.click={session.welcome()}>
+  <button class="primary" on.click={moves.welcome()}>
     <Portrait who={newcomer}/>
     "Welcome {newcomer.called}"
   </button>

@@ -2,7 +2,7 @@
 import ../rules/calendar { Stay, strip_ticks }
 import ../rules/game { day_of, ticks_per_day }
 import ../rules/residents { Resident }
-import ../session
+import ../state/session
 
 fn percent(ticks: Int) -> F64 { F64(ticks) * 100.0 / F64(strip_ticks) }
 

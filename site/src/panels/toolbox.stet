@@ -1,8 +1,11 @@
 // The tools, the heap of stones, and a line that says what the tool in hand would do.
 import icons { Icon }
 import ../rules/tools { Tool }
-import ../session
 import ../state/advice
+import ../state/mode
+import ../state/moves
+import ../state/preview
+import ../state/session
 import ../words
 
 pub const all_tools: List<Tool> = [
@@ -25,7 +28,7 @@ pub view Toolbox() {
         if session.stones_left == 1 { " stone" } else { " stones" }
       </p>
       for at, tool in all_tools key at { <ToolButton tool={tool}/> }
-      <button disabled={not session.can_undo} on.click={session.undo_job()}>
+      <button disabled={not session.can_undo} on.click={moves.undo_job()}>
         <Icon name={icons.undo_2}/>
         <span>"Undo"</span>
       </button>
@@ -37,8 +40,8 @@ pub view Toolbox() {
 view ToolButton(tool: Tool) {
   <button
     aria-label={words.tool_name(tool)}
-    aria-pressed={session.tool == tool}
-    on.click={session.toggle_tool(tool)}
+    aria-pressed={mode.tool == tool}
+    on.click={moves.toggle_tool(tool)}
   >
     <svg class="glyph" viewBox="0 0 24 24" aria-hidden="true"><path d={glyph(tool)}/></svg>
     <span>
@@ -53,8 +56,8 @@ fn tip() -> Text {
     return "In the mason's chalk, a green + goes up and a red × comes down. The rest stays."
   }
 
-  tool = session.tool else return "Pick a tool to build. The clock waits while you work."
-  if session.considered is some(piece) {
+  tool = mode.tool else return "Pick a tool to build. The clock waits while you work."
+  if preview.considered is some(piece) {
     return "{words.job(tool, piece)}? {words.price(session.cost_of(tool, piece), session.stones_left)}"
   }
 

@@ -1,6 +1,7 @@
 // Chalks the mason's plan on the hill.
 import ../rules/village { Piece, all_pieces }
-import ../session
+import ../state/preview
+import ../state/session
 import ./pieces
 import ./targets { handle }
 
@@ -8,7 +9,7 @@ import ./targets { handle }
 pub view Chalk() {
   <g class="chalk">
     for i, piece in all_pieces key i {
-      if session.village.has(piece) != session.shown_village.has(piece) {
+      if session.village.has(piece) != preview.shown_village.has(piece) {
         <Mark piece={piece} is_coming_down={session.village.has(piece)}/>
       }
     }

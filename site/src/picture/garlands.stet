@@ -2,7 +2,8 @@
 import ../rules/friendship { Friendship }
 import ../rules/hill
 import ../rules/residents { Pair, Resident }
-import ../session
+import ../state/mode
+import ../state/session
 import ../words
 import ./geometry { Point, site_point }
 
@@ -10,7 +11,7 @@ pub view Garlands() {
   live friends = session.pairs.filter(pair => stage_of(pair) is :baskets | :washing)
 
   // The baskets come last, so that nobody's washing hides one.
-  <g class="garlands" class.faint={session.tool is not none}>
+  <g class="garlands" class.faint={mode.tool is not none}>
     for pair in @friends key words.names(pair) { <Garland pair={pair}/> }
     for pair in @friends key words.names(pair) { <Baskets pair={pair}/> }
   </g>

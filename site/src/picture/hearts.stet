@@ -1,7 +1,8 @@
 // Marks the landings where people are together, and where the open pair will next be.
 import ../rules/calendar
 import ../rules/hill { Site }
-import ../session
+import ../state/preview
+import ../state/session
 import ./geometry { site_point }
 
 const heart = "M 0 9 C -20 -4 -8 -17 0 -6 C 8 -17 20 -4 0 9 Z"
@@ -21,7 +22,7 @@ pub view Hearts() {
 fn above(site: Site) -> Text { site_point(site).moved(0.0, -62.0).translation() }
 
 fn promised_site() -> Site? {
-  if calendar.outlook(session.shown, try session.open_pair) is :meeting(_, site) {
+  if calendar.outlook(preview.shown, try preview.open_pair) is :meeting(_, site) {
     site
   } else {
     none

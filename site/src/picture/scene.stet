@@ -1,7 +1,8 @@
 // Puts the picture together, from the back to the front.
 import ../rules/village { all_pieces }
-import ../session
 import ../state/advice
+import ../state/mode
+import ../state/session
 import ./buildings { Buildings }
 import ./chalk { Chalk }
 import ./frame
@@ -42,7 +43,7 @@ pub view Scene() {
       <Hearts/>
       if session.current.is_won() { <Lanterns/> }
     </g>
-    if session.tool is some(tool) { <Targets tool={tool}/> }
+    if mode.tool is some(tool) { <Targets tool={tool}/> }
   </svg>
 }
 

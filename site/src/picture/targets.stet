@@ -1,7 +1,9 @@
 // Marks each place where the tool in hand can be used.
 import ../rules/tools { Tool }
 import ../rules/village { Piece, all_pieces }
-import ../session
+import ../state/moves
+import ../state/preview
+import ../state/session
 import ../words
 import ./frame
 import ./geometry { Point, along_flight, heading, site_point }
@@ -28,17 +30,17 @@ view Target(tool: Tool, piece: Piece) {
     aria-label={words.job(tool, piece)}
     on.click={
       frame.note_job(event)
-      session.use_tool(piece)
+      moves.use_tool(piece)
     }
-    on.keydown.enter={session.use_tool(piece)}
-    on.keydown.space.prevent={session.use_tool(piece)}
-    on.pointerenter={session.consider(piece)}
-    on.pointerleave={session.stop_considering(piece)}
+    on.keydown.enter={moves.use_tool(piece)}
+    on.keydown.space.prevent={moves.use_tool(piece)}
+    on.pointerenter={preview.consider(piece)}
+    on.pointerleave={preview.stop_considering(piece)}
     on.focus={
       frame.reveal_target(@id)
-      session.consider(piece)
+      preview.consider(piece)
     }
-    on.blur={session.stop_considering(piece)}
+    on.blur={preview.stop_considering(piece)}
   >
     <g class="sketch"><pieces.Drawing piece={piece} is_new={true}/></g>
     <g transform={handle(piece).translation()}>

@@ -3,7 +3,8 @@ import ../rules/residents { Leg, Resident }
 import ../rules/rounds
 import ../rules/routes { Route }
 import ../rules/village { Village }
-import ../session
+import ../state/preview
+import ../state/session
 import ./geometry { Point, edge, threshold }
 
 pub view Trails() {
@@ -11,9 +12,9 @@ pub view Trails() {
 }
 
 view Trail(who: Resident) {
-  live thread = trail(session.shown_village, who)
+  live thread = trail(preview.shown_village, who)
 
-  <g class="trail who-{who.name}" class.unlit={not session.spotlit.has(who)}>
+  <g class="trail who-{who.name}" class.unlit={not preview.spotlit.has(who)}>
     <path class="edging" d={@thread}/>
     <path class="thread" d={@thread}/>
   </g>

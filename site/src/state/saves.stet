@@ -4,7 +4,6 @@ import json { Json }
 import storage
 import ../rules/game { Game, Snapshot }
 import ../rules/notebook { Notebook }
-import ../session
 
 // Brisk would take over a million years to get here, and the clock has room to go 63 times further.
 const latest_credible_tick = 1 << 50
@@ -22,9 +21,11 @@ data Saved {
 
 Saved is Json
 
+// Whether another tab has saved a game that this one has yet to follow.
+pub var is_behind = false
+
 // Only the area `:unsent` outlasts a crash of the browser.
-live slot =
-  storage.slot("village", Saved {}, area: :unsent, on.outside_change: session.follow_save())
+live slot = storage.slot("village", Saved {}, area: :unsent, on.outside_change: @is_behind = true)
 
 // Earlier versions of the page saved here. It's only read until `slot` has a game.
 live old_slot = storage.slot("village", Saved {})
@@ -44,6 +45,11 @@ pub fn load() -> (Game, Notebook) {
   } else {
     (Game(), Notebook {})
   }
+}
+
+pub fn catch_up() -> (Game, Notebook) {
+  @is_behind = false
+  load()
 }
 
 fn is_credible(saved: Saved) -> Bool {
