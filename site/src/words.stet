@@ -3,9 +3,8 @@ import ./rules/calendar { Outlook }
 import ./rules/friendship { meetings_for_washing }
 import ./rules/game { day_of }
 import ./rules/hill { landing_name }
-import ./rules/kept { Snag }
 import ./rules/mason { Plan }
-import ./rules/plans { Job }
+import ./rules/plans { Job, Snag }
 import ./rules/residents { Pair, Resident }
 import ./rules/rounds { bench_ticks, landing_ticks }
 import ./rules/tools { Tool }

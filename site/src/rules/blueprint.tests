@@ -25,8 +25,8 @@ test "in each blueprint, every pair meets however their rounds are staggered" {
 test "any village can be turned into any blueprint" (picks: [u8; 60]) {
   standing = from_pieces(picks.map(pick => all_pieces[Int(pick) % all_pieces.size]))
   for population in 2..=7 {
-    rebuilt =
-      plans.finished(standing, jobs_from(standing, population)) else panic("a job can't be done")
+    rebuilt = plans.finished(standing, jobs_from(standing, population)).found()
+      else panic("a job can't be done")
     expect all_pieces.all(piece => rebuilt.built.has(piece) == pieces(population).has(piece))
   }
 }

@@ -132,12 +132,14 @@ test "whatever has happened since, he has an answer, and the clock bears out any
   set_time_limit(5m)
   var game = opening_of(chapter)
   jobs = picked(game.village, kept_picks)
-  _ = game.rebuild(finished(game.village, picked(game.village, [later_pick])) else panic("it can"))
+  _ = game.rebuild(
+    finished(game.village, picked(game.village, [later_pick])).found() else panic("it can")
+  )
   game.run_until(game.tick + ticks)
   chosen = game.pairs()[Int(row) % game.pairs().size]
   :ready(plan) = review(game, chosen, jobs).verdict else return
   times = game.times_met(chosen)
-  game = carried_out(game, plan.jobs) else panic("the plan can't be built")
+  game = carried_out(game, plan.jobs).found() else panic("the plan can't be built")
   game.run_until(plan.tick - 1)
   expect game.times_met(chosen) == times
   game.run_until(plan.tick)
@@ -166,5 +168,5 @@ test "doing the first jobs of a plan by hand leaves him offering the rest" (
     expect (rest.tick, rest.site) == (whole.tick, whole.site)
   }
 
-  expect carried_out(game, jobs[begun..])?.forecast(chosen) == rest.tick
+  expect carried_out(game, jobs[begun..]).found()?.forecast(chosen) == rest.tick
 }

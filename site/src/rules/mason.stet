@@ -4,7 +4,7 @@ import ./calendar
 import ./game { Game, allowance }
 import ./hill { Site }
 import ./meetings
-import ./plans { Job, carried_out, finished }
+import ./plans { Job, Outcome, carried_out, finished }
 import ./residents { Pair }
 import ./rounds
 import ./village { Village, all_pieces }
@@ -16,7 +16,7 @@ pub type Advice = plan(Plan) | wait | no_small_plan
 
 // Whether a plan can be built, is sound, and names the pair's next meeting after that.
 pub spec fn Plan.holds_for(self, game: Game, pair: Pair) -> Bool {
-  carried_out(game, @jobs) is some(after)
+  carried_out(game, @jobs) is :works(after)
     and after.forecast(pair) == @tick
     and after.timetable(pair.first).beat_at(@tick).place == :landing(@site)
     and after.timetable(pair.second).beat_at(@tick).place == :landing(@site)
@@ -30,7 +30,7 @@ pub fn advise(game: Game, pair: Pair) -> Advice {
 
   // If a sound plan on his list beats their date, he gives one that's at least as soon.
   claim every jobs in small_plans(game.village) {
-    if checked(game, pair, jobs) is some(rival) and beats(rival.tick, game.forecast(pair)) {
+    if checked(game, pair, jobs) is :works(rival) and beats(rival.tick, game.forecast(pair)) {
       result is :plan(plan) and plan.tick <= rival.tick
     }
   }
@@ -47,14 +47,18 @@ pub fn advise(game: Game, pair: Pair) -> Advice {
 }
 
 // The searches only propose jobs. This decides whether they're sound and give the pair a date.
-pub fn checked(game: Game, pair: Pair, jobs: [Job]) -> Plan? {
-  claim if result is some(plan) { plan.jobs == jobs and plan.holds_for(game, pair) }
-  claim if carried_out(game, jobs) is some(after) and after.forecast(pair) is not none {
-    result is not none
+pub fn checked(game: Game, pair: Pair, jobs: [Job]) -> Outcome<Plan> {
+  claim if result is :works(plan) { plan.jobs == jobs and plan.holds_for(game, pair) }
+  claim if carried_out(game, jobs) is :works(after) and after.forecast(pair) is not none {
+    result is :works(_)
   }
 
-  :meeting(tick, site) = calendar.outlook(try carried_out(game, jobs), pair) else return none
-  Plan { jobs, tick, site }
+  match carried_out(game, jobs) {
+    :works(after) if calendar.outlook(after, pair) is :meeting(tick, site) =>
+      :works(Plan { jobs, tick, site })
+    :works(_) => :snagged(:no_meeting)
+    :snagged(snag) => :snagged(snag)
+  }
 }
 
 // A plan's date, its number of jobs, and the stones in use after it. The lowest rank is the best.
@@ -76,14 +80,14 @@ fn best_small_plan(game: Game, pair: Pair) -> Plan? {
     }
 
     invariant every earlier in candidates[..at] {
-      if checked(game, pair, earlier) is some(rival) and beats(rival.tick, present) {
+      if checked(game, pair, earlier) is :works(rival) and beats(rival.tick, present) {
         best is some((_, plan)) and plan.tick <= rival.tick
       }
     }
 
     rank = rank_of(game, pair, jobs) else continue
     if not beats(rank.0, present) or (best is some((lowest, _)) and lowest <= rank) { continue }
-    if checked(game, pair, jobs) is some(plan) { best = (rank, plan) }
+    if checked(game, pair, jobs) is :works(plan) { best = (rank, plan) }
   }
 
   (try best).1
@@ -94,9 +98,11 @@ fn beats(tick: Int, date: Int?) -> Bool {
 }
 
 fn rank_of(game: Game, pair: Pair, jobs: [Job]) -> Rank? {
-  claim if checked(game, pair, jobs) is some(plan) { result is some(rank) and rank.0 == plan.tick }
+  claim if checked(game, pair, jobs) is :works(plan) {
+    result is some(rank) and rank.0 == plan.tick
+  }
 
-  rebuilt = try finished(game.village, jobs)
+  rebuilt = try finished(game.village, jobs).found()
   if rebuilt.cost() > allowance(game.timetables.size) { return none }
   one = rounds.plan(rebuilt, pair.first, game.tick, game.beat(pair.first))
   other = rounds.plan(rebuilt, pair.second, game.tick, game.beat(pair.second))
@@ -127,9 +133,11 @@ fn jobs_in(village: Village) -> List<Job> {
 // Starts with the whole blueprint, and leaves out one job after another until each is needed.
 fn long_plan(game: Game, pair: Pair) -> Plan {
   claim result.holds_for(game, pair)
-  claim every at in 0..result.jobs.size { checked(game, pair, without(result.jobs, at)) is none }
+  claim every at in 0..result.jobs.size {
+    checked(game, pair, without(result.jobs, at)) is :snagged(_)
+  }
 
-  var plan = checked(game, pair, blueprint.jobs_from(game.village, game.timetables.size))
+  var plan = checked(game, pair, blueprint.jobs_from(game.village, game.timetables.size)).found()
     else panic("the blueprint is sound, and every pair meets in it")
   while shortened(game, pair, plan.jobs) is some(shorter) { plan = shorter }
   plan
@@ -138,7 +146,7 @@ fn long_plan(game: Game, pair: Pair) -> Plan {
 // New pieces are left out first, since the stones that they save may spare the player's work.
 fn shortened(game: Game, pair: Pair, jobs: [Job]) -> Plan? {
   for at in reverse 0..jobs.size {
-    if checked(game, pair, without(jobs, at)) is some(plan) { return plan }
+    if checked(game, pair, without(jobs, at)) is :works(plan) { return plan }
   }
 
   none

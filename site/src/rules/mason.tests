@@ -119,7 +119,7 @@ test "his small plan is as good as the best that trying every job or two can fin
   pair = game.pairs()[Int(row) % game.pairs().size]
   best = best_by_trying_all(game, pair)
   if advise(game, pair) is :plan(plan) and plan.jobs.size <= 2 {
-    rebuilt = finished(game.village, plan.jobs) else panic("the plan can't be built")
+    rebuilt = finished(game.village, plan.jobs).found() else panic("the plan can't be built")
     expect best == (plan.tick, Int(plan.jobs.size), rebuilt.cost())
     expect date_if_sound(game, pair, rebuilt) == plan.tick
   } else {
@@ -143,7 +143,7 @@ test "with too few stones for any small plan, he takes the player's work down" {
 }
 
 fn date_after(game: Game, pair: Pair, jobs: [Job]) -> Int? {
-  date_if_sound(game, pair, try finished(game.village, jobs))
+  date_if_sound(game, pair, try finished(game.village, jobs).found())
 }
 
 // Builds his plan for strangers at Never, and holds him to all that he says of it.
@@ -156,7 +156,7 @@ fn follow_advice(edit game: Game, pair: Pair) {
     expect plan.jobs.size <= 2 or date_after(game, pair, rest) is none
   }
 
-  game = carried_out(game, plan.jobs) else panic("the plan can't be built")
+  game = carried_out(game, plan.jobs).found() else panic("the plan can't be built")
   game.run_until(plan.tick - 1)
   expect game.times_met(pair) == 0
   game.run_until(plan.tick)

@@ -22,11 +22,31 @@ pub fn Job.applied(self, village: Village) -> Village? {
   }
 }
 
-// Returns the village after each job in turn, or none if one can't be done. Stones aren't counted.
-pub fn finished(village: Village, jobs: [Job]) -> Village? {
+// Why some jobs don't make a plan for a pair.
+pub type Snag =
+  | impossible(job: Job)
+  | short_of(stones: Int)
+  | cuts_round(who: Resident)
+  | parts(strangers: Pair)
+  | no_meeting
+
+// What some jobs lead to, or the first thing that's in their way.
+pub type Outcome<T> = works(T) | snagged(Snag)
+
+pub fn Outcome.found(take self) -> T? {
+  if take self is :works(value) { value } else { none }
+}
+
+// Gives the village after each job in turn. Stones aren't counted.
+pub fn finished(village: Village, jobs: [Job]) -> Outcome<Village> {
+  claim if result is :snagged(snag) { snag is :impossible(job) and jobs.has(job) }
+
   var standing = copy village
-  for job in jobs { standing = try job.applied(standing) }
-  standing
+  for job in jobs {
+    standing = job.applied(standing) else return :snagged(:impossible(job))
+  }
+
+  :works(standing)
 }
 
 // There are the stones for it, nobody loses their round, and no strangers lose their date.
@@ -50,12 +70,13 @@ pub spec fn date_in(village: Village, game: Game, pair: Pair) -> Int? {
   next_meeting(one, other, game.tick)
 }
 
-// Returns the game after a plan, or none if that can't be built or isn't sound.
-pub fn carried_out(game: Game, jobs: [Job]) -> Game? {
-  claim if result is some(after) { is_sound(game, after) }
+// Gives the game after a plan, if that can be built and is sound. Where several things are in the
+// way, the order of these checks decides which one the mason names.
+pub fn carried_out(game: Game, jobs: [Job]) -> Outcome<Game> {
+  claim if result is :works(after) { is_sound(game, after) }
 
   // It's only refused if a job can't be done, the stones are short, or it would do harm.
-  claim if result is none and finished(game.village, jobs) is some(village) {
+  claim if result is :snagged(_) and finished(game.village, jobs) is :works(village) {
     village.cost() > allowance(game.timetables.size)
       or (any who in game.residents() {
         has_round(game.village, who) and not has_round(village, who)
@@ -66,32 +87,45 @@ pub fn carried_out(game: Game, jobs: [Job]) -> Game? {
   }
 
   // It takes no time, and neither makes nor breaks a friendship.
-  claim if result is some(after) {
+  claim if result is :works(after) {
     after.tick == game.tick
       and after.last_introduction == game.last_introduction
       and every pair: Pair { after.times_met(pair) == game.times_met(pair) }
   }
 
   // Only the finished village decides who is sent home.
-  claim if result is some(after) {
-    finished(game.village, jobs) == after.village and every who in game.residents() {
+  claim if result is :works(after) {
+    finished(game.village, jobs) == :works(after.village) and every who in game.residents() {
       after.beat(who) == resumed(after.village, who, game.beat(who))
     }
   }
 
-  rebuilt = try finished(game.village, jobs)
-  if game.residents().any(who => loses_round(game.village, rebuilt, who)) { return none }
+  rebuilt = match finished(game.village, jobs) {
+    :works(village) => village
+    :snagged(snag) => return :snagged(snag)
+  }
+
+  missing = rebuilt.cost() - allowance(game.timetables.size)
+  if missing > 0 { return :snagged(:short_of(missing)) }
+  for who in game.residents() {
+    if loses_round(game.village, rebuilt, who) { return :snagged(:cuts_round(who)) }
+  }
+
+  // Making everyone's timetable is the slow part, so it waits until the quick checks have passed.
   var after = copy game
-  if not after.rebuild(rebuilt) { return none }
-  if game.strangers().any(pair => loses_date(game, after, pair)) { return none }
-  after
+  _ = after.rebuild(rebuilt)
+  for strangers in game.strangers() {
+    if loses_date(game, after, strangers) { return :snagged(:parts(strangers)) }
+  }
+
+  :works(after)
 }
 
-pub fn loses_round(before: Village, after: Village, who: Resident) -> Bool {
+fn loses_round(before: Village, after: Village, who: Resident) -> Bool {
   rounds.blocked_leg(after, who) is not none and rounds.blocked_leg(before, who) is none
 }
 
-pub fn loses_date(before: Game, after: Game, pair: Pair) -> Bool {
+fn loses_date(before: Game, after: Game, pair: Pair) -> Bool {
   after.forecast(pair) is none and before.forecast(pair) is not none
 }
 

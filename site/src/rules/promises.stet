@@ -155,7 +155,7 @@ pub proof fn a_reload_changes_nothing(game: Game, who: Resident, tick: Int) {
 // tick and the landing that he named, and on no `tick` before it.
 pub proof fn the_mason_keeps_his_word(game: Game, pair: Pair, tick: Int) {
   claim if mason.advise(game, pair) returns :plan(plan) {
-    plans.carried_out(game, plan.jobs) is some(after)
+    plans.carried_out(game, plan.jobs) is :works(after)
       and plans.is_sound(game, after)
       and plan.tick > game.tick
       and after.meet_at(pair, plan.tick)

@@ -42,7 +42,7 @@ fn clear_for(move: Move) {
 tested claim if advice.plan is some(offered) {
   mode.current == :paused
     and preview.open_pair is some(pair)
-    and mason.checked(session.current, pair, offered.jobs) == offered
+    and mason.checked(session.current, pair, offered.jobs) == :works(offered)
 }
 
 // Nor is what he says of a kept plan, which is always about the jobs that the open pair has kept.

@@ -32,7 +32,10 @@ pub live shown = @sketched else session.current
 pub live shown_village = @shown.village
 
 fn sketch() -> Game? {
-  if advice.plan is some(offered) { return plans.carried_out(session.current, offered.jobs) }
+  if advice.plan is some(offered) {
+    return plans.carried_out(session.current, offered.jobs).found()
+  }
+
   rebuilt = (try mode.tool).applied(session.village, try @considered)
   var trial = copy session.current
   if trial.rebuild(rebuilt) { trial } else { none }

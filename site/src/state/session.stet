@@ -45,7 +45,7 @@ pub fn do_job(tool: Tool, piece: Piece) -> Bool {
 }
 
 pub fn carry_out(jobs: [Job]) {
-  after = plans.carried_out(@current, jobs) else panic("a stale plan is always dropped")
+  after = plans.carried_out(@current, jobs).found() else panic("a stale plan is always dropped")
   @history.record(@current)
   @current = after
 }
