@@ -1,9 +1,9 @@
 // Puts the state of the game into words.
+import ./rules/answers { Plan }
 import ./rules/calendar { Outlook }
 import ./rules/friendship { meetings_for_washing }
 import ./rules/game { day_of }
 import ./rules/hill { landing_name }
-import ./rules/mason { Plan }
 import ./rules/plans { Job, Snag }
 import ./rules/residents { Pair, Resident }
 import ./rules/rounds { bench_ticks, landing_ticks }
@@ -54,21 +54,32 @@ pub fn planned_job(planned: Job) -> Text {
   }
 }
 
-fn day_and_tick(tick: Int) -> Text { "day {day_of(tick)}, tick {tick.with_commas()}" }
+// A date, as in "day 9, tick 2,072". At the start of a line, `day` is "Day".
+fn date(tick: Int, day: Str = "day") -> Text { "{day} {day_of(tick)}, tick {tick.with_commas()}" }
+
+pub fn when(outlook: Outlook) -> Text {
+  if outlook is :meeting(tick, _) { date(tick, day: "Day") } else { "Never" }
+}
+
+pub fn plan_title(pair: Pair, is_kept: Bool) -> Text {
+  "His plan for {names(pair)}{if is_kept { ", as you kept it" } else { "" }}"
+}
+
+pub fn wait_for(tick: Int) -> Text { "Wait for {date(tick)}. I have no small plan that beats it." }
+
+pub const no_small_plan = "I have no small plan for these two."
+pub const all_done = "All of it is done already."
 
 pub fn promise(plan: Plan, stones_left: Int) -> Text {
   stones = if stones_left == 0 { "no stones" } else { stones_left.with_noun("stone", "stones") }
-  "They'd meet on {day_and_tick(plan.tick)}, on {landing_name(plan.site)}, with {stones} left."
+  "They'd meet on {date(plan.tick)}, on {landing_name(plan.site)}, with {stones} left."
 }
 
 // What he adds if a plan doesn't beat the date that the pair has without it.
 pub fn warning(plan: Plan, own_date: Int?) -> Text? {
-  date = try own_date
-  if plan.tick > date {
-    return "It would put their meeting off from {day_and_tick(date)}."
-  }
-
-  if plan.tick == date { "They'd now meet at least as soon without it." } else { none }
+  own = try own_date
+  if plan.tick > own { return "It would put their meeting off from {date(own)}." }
+  if plan.tick == own { "They'd now meet at least as soon without it." } else { none }
 }
 
 pub fn snag(found: Snag) -> Text {
@@ -104,14 +115,6 @@ pub fn price(cost: Int, stones_left: Int) -> Text {
 }
 
 pub fn names(pair: Pair) -> Text { "{pair.first.called} & {pair.second.called}" }
-
-pub fn when(outlook: Outlook) -> Text {
-  if outlook is :meeting(tick, _) {
-    "Day {day_of(tick)}, tick {tick.with_commas()}"
-  } else {
-    "Never"
-  }
-}
 
 pub fn explanation(outlook: Outlook, now: Int) -> Text {
   match outlook {

@@ -4,7 +4,7 @@
 h4 { margin: 0; font: 700 1rem var(--font-heading) }
 q { font: italic 1rem/1.2 var(--font-heading) }
 p, li { margin: 0 }
-.snag { color: #7d2416; font-weight: 600 }
+.snag, .date-warning { color: #7d2416; font-weight: 600 }
 ol { display: grid; gap: 0.2rem; margin: 0; padding: 0; list-style: none }
 
 /* Each job has the same badge as its chalk on the hill. */

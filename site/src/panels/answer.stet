@@ -1,9 +1,7 @@
 // Asks the mason about the pair whose row is open, and gives his answer.
 import ../picture/frame
 import ../presses
-import ../rules/calendar
-import ../rules/kept { Entry }
-import ../rules/mason { Plan }
+import ../rules/answers { Answer, Entry, Plan }
 import ../rules/plans
 import ../rules/residents { Pair }
 import ../state/advice
@@ -38,45 +36,38 @@ pub view Mason(pair: Pair) {
       }
     </div>
     <div class="answer" class.given={advice.answer is not none} aria-live="polite">
-      match advice.answer {
-        some(:fresh(:plan(plan))) => {
-          <Jobs entries={plan.jobs.map(job => Entry { job, is_done: false })} pair={pair}/>
-          <Offer plan={plan} pair={pair}/>
-          <Choices pair={pair}/>
-        }
-        some(:fresh(:wait)) => {
-          date = words.when(calendar.outlook(session.current, pair)).lower_ascii()
-          <q>"Wait for {date}. I have no small plan that beats it."</q>
-        }
-        some(:fresh(:no_small_plan)) => <q>"I have no small plan for these two."</q>
-        some(:kept(review)) => {
-          <Jobs entries={review.entries} pair={pair}/>
-          match review.verdict {
-            :ready(plan) => <Offer plan={plan} pair={pair}/>
-            :snagged(snag) => <p class="snag">{words.snag(snag)}</p>
-            :all_done => <p>"All of it is done already."</p>
-          }
-          <Choices pair={pair}/>
-        }
-        none => {}
+      // The key has a screen reader say all of it again, when a fresh plan and a kept one swap.
+      if advice.answer is some(answer) {
+        <Reply key={answer.is_kept} answer={answer} pair={pair}/>
       }
     </div>
   </section>
+}
+
+view Reply(answer: Answer, pair: Pair) {
+  if answer.is_about_a_plan() {
+    <h4>{words.plan_title(pair, answer.is_kept)}</h4>
+    <Jobs entries={answer.entries}/>
+  }
+  match answer.verdict {
+    :ready(plan) => <Offer plan={plan} pair={pair}/>
+    :snagged(snag) => <p class="snag">{words.snag(snag)}</p>
+    :all_done => <p>{words.all_done}</p>
+    :wait(date) => <q>{words.wait_for(date)}</q>
+    :no_small_plan => <q>{words.no_small_plan}</q>
+  }
+  if answer.is_about_a_plan() { <Choices pair={pair}/> }
 }
 
 view Offer(plan: Plan, pair: Pair) {
   <p>{words.promise(plan, preview.shown.stones_left())}</p>
   <p>{words.sent_home(plans.sent_home(session.current, preview.shown))}</p>
   if words.warning(plan, session.current.forecast(pair)) is some(warning) {
-    <p class="snag">{warning}</p>
+    <p class="date-warning">{warning}</p>
   }
 }
 
-view Jobs(entries: List<Entry>, pair: Pair) {
-  <h4>
-    "His plan for {words.names(pair)}"
-    if advice.answer is some(:kept(_)) { ", as you kept it" }
-  </h4>
+view Jobs(entries: List<Entry>) {
   <ol>
     for at, entry in entries key at {
       <li class.taking-down={entry.job is :take_down(_)} class.done={entry.is_done}>

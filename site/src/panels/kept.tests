@@ -192,7 +192,7 @@ test "once its meeting has been missed, the same jobs get a new date, which is k
   tab.click("Play")
   wait(4700ms)
   show_kept(tab, first_pair)
-  expect jobs(tab) == [fig_tree] and text_of(tab, ".snag") == ""
+  expect jobs(tab) == [fig_tree] and text_of(tab, ".snag, .date-warning") == ""
   expect promise(tab) == "They'd meet on day 4, tick 790, on Fig Tree Landing, with 2 stones left."
   tab.click("Build it")
   tab.click("Skip to the next introduction")
@@ -221,7 +221,7 @@ test "a kept plan that no longer beats their date says so, and can still be buil
   wait(4500ms)
   work(tab, tool, job)
   show_kept(tab, first_pair)
-  expect text_of(tab, ".snag") == warning
+  expect text_of(tab, ".date-warning") == warning
   tab.click("Build it")
   expect text_of(tab, ".stones, .when") == "0 stones | {date}"
 }
@@ -234,8 +234,8 @@ test "a kept plan that would put their meeting off says so, with their own date"
   work(tab, "Door", "Build a door from the café to Lizard Landing")
   show_kept(tab, "Pia & Emil")
   expect promise(tab).starts_with("They'd meet on day 64, tick 15,205, on Hopscotch Landing,")
-  expect text_of(tab, ".snag") == "It would put their meeting off from day 37, tick 8,798."
-  expect tab.count(css(".snag + .row")) == 1 and tab.is_visible("Build it")
+  expect text_of(tab, ".date-warning") == "It would put their meeting off from day 37, tick 8,798."
+  expect tab.count(css(".date-warning + .row")) == 1 and tab.is_visible("Build it")
 }
 
 // The tick in a text such as "Day 37, tick 8,798".
@@ -264,7 +264,7 @@ test "whatever has been built since, his warning fits the two dates" {
       else => ("later", "It would put their meeting off from {own_date.lower_ascii()}.")
     }
 
-    expect text_of(tab, ".snag") == warning and tab.is_visible("Build it")
+    expect text_of(tab, ".date-warning") == warning and tab.is_visible("Build it")
     kinds_seen.add(kind)
     tab.click("Undo")
   }

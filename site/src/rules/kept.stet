@@ -1,6 +1,7 @@
 // A kept plan is only its jobs. The game moves on, so all else is worked out when it's shown.
+import ./answers { Answer, Entry, Verdict }
 import ./game { Game, allowance }
-import ./mason { Plan }
+import ./mason
 import ./plans { Job, Snag, carried_out, date_in, finished }
 import ./residents { Pair }
 import ./village { Village }
@@ -20,15 +21,8 @@ spec fn is_to_blame(snag: Snag, game: Game, jobs: [Job]) -> Bool {
   }
 }
 
-// One of a plan's jobs, as he lists it.
-pub data Entry { job: Job, is_done: Bool }
-
-// What he makes of the jobs that aren't done.
-pub type Verdict = ready(Plan) | snagged(Snag) | all_done
-
-pub data Review { entries: List<Entry>, verdict: Verdict }
-
-pub fn review(game: Game, pair: Pair, jobs: [Job]) -> Review {
+pub fn review(game: Game, pair: Pair, jobs: [Job]) -> Answer {
+  claim result.is_kept and result.verdict is :ready(_) | :snagged(_) | :all_done
   claim lists(result.entries, game.village, jobs)
 
   // He only builds those that aren't done. However long it has been kept, that's sound, and the
@@ -47,10 +41,14 @@ pub fn review(game: Game, pair: Pair, jobs: [Job]) -> Review {
 
   entries = ticked_off(game.village, jobs)
   left = entries.filter(entry => not entry.is_done).map(entry => entry.job)
-  if left.is_empty() { return Review { entries, verdict: :all_done } }
+  Answer { verdict: verdict_on(game, pair, left), entries, is_kept: true }
+}
+
+fn verdict_on(game: Game, pair: Pair, left: [Job]) -> Verdict {
+  if left.is_empty() { return :all_done }
   match mason.checked(game, pair, left) {
-    :works(plan) => Review { entries, verdict: :ready(plan) }
-    :snagged(snag) => Review { entries, verdict: :snagged(snag) }
+    :works(plan) => :ready(plan)
+    :snagged(snag) => :snagged(snag)
   }
 }
 

@@ -1,49 +1,49 @@
 // The old mason's advice on how to bring a pair together, in the village as it stands.
+import ./answers { Answer, Entry, Plan }
 import ./blueprint
 import ./calendar
 import ./game { Game, allowance }
-import ./hill { Site }
 import ./meetings
 import ./plans { Job, Outcome, carried_out, finished }
 import ./residents { Pair }
 import ./rounds
 import ./village { Village, all_pieces }
 
-// `tick` and `site` say when and where the pair would next meet.
-pub data Plan { jobs: List<Job>, tick: Int, site: Site }
+pub fn advise(game: Game, pair: Pair) -> Answer {
+  claim if result.verdict is :ready(plan) { plan.holds_for(game, pair) }
 
-pub type Advice = plan(Plan) | wait | no_small_plan
-
-// Whether a plan can be built, is sound, and names the pair's next meeting after that.
-pub spec fn Plan.holds_for(self, game: Game, pair: Pair) -> Bool {
-  carried_out(game, @jobs) is :works(after)
-    and after.forecast(pair) == @tick
-    and after.timetable(pair.first).beat_at(@tick).place == :landing(@site)
-    and after.timetable(pair.second).beat_at(@tick).place == :landing(@site)
-}
-
-pub fn advise(game: Game, pair: Pair) -> Advice {
-  claim if result is :plan(plan) { plan.holds_for(game, pair) }
+  // His answer is a fresh one, and lists just the jobs that he'd build.
+  claim not result.is_kept
+  claim if result.verdict is :ready(plan) {
+    result.entries == plan.jobs.map(job => Entry { job, is_done: false })
+  }
 
   // Nobody is put to work for a meeting that's no sooner than the one they had.
-  claim if result is :plan(plan) and game.forecast(pair) is some(date) { plan.tick < date }
+  claim if result.verdict is :ready(plan) and game.forecast(pair) is some(date) { plan.tick < date }
 
   // If a sound plan on his list beats their date, he gives one that's at least as soon.
   claim every jobs in small_plans(game.village) {
     if checked(game, pair, jobs) is :works(rival) and beats(rival.tick, game.forecast(pair)) {
-      result is :plan(plan) and plan.tick <= rival.tick
+      result.verdict is :ready(plan) and plan.tick <= rival.tick
     }
   }
 
   // Nobody is told to wait for a meeting that will never come.
-  claim if result is not :plan(_) { (result is :wait) == (game.forecast(pair) is not none) }
+  claim if result.verdict is not :ready(_) {
+    result.verdict == if game.forecast(pair) is some(date) { :wait(date) } else { :no_small_plan }
+  }
 
   // Strangers are never left at Never.
-  claim if result is :no_small_plan { game.times_met(pair) > 0 }
+  claim if result.verdict is :no_small_plan { game.times_met(pair) > 0 }
 
-  if best_small_plan(game, pair) is some(plan) { return :plan(plan) }
-  if game.forecast(pair) is not none { return :wait }
-  if game.times_met(pair) > 0 { :no_small_plan } else { :plan(long_plan(game, pair)) }
+  if best_small_plan(game, pair) is some(plan) { return offering(plan) }
+  if game.forecast(pair) is some(date) { return Answer { verdict: :wait(date) } }
+  if game.times_met(pair) > 0 { return Answer { verdict: :no_small_plan } }
+  offering(long_plan(game, pair))
+}
+
+fn offering(plan: Plan) -> Answer {
+  Answer { verdict: :ready(plan), entries: plan.jobs.map(job => Entry { job, is_done: false }) }
 }
 
 // The searches only propose jobs. This decides whether they're sound and give the pair a date.

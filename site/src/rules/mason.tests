@@ -1,24 +1,27 @@
+import ./answers { Verdict }
+import ./hill { Site }
 import ./hinted { after_jobs_of, opening_of, work }
 import ./residents { Resident }
 import ./tools { Tool }
 import ./village { Piece }
 
 fn pair_of(first: Resident, second: Resident) -> Pair { Pair { first, second } }
-fn plan_of(jobs: [Job], tick: Int, site: Site) -> Advice { :plan(Plan { jobs, tick, site }) }
+fn plan_of(jobs: [Job], tick: Int, site: Site) -> Verdict { :ready(Plan { jobs, tick, site }) }
 
 test "at first he gives a bench, and once that's built he says to wait" {
   pair = pair_of(:baker, :widow)
-  expect advise(Game(), pair) == plan_of([:build(:bench(33))], 22, 33)
-  expect advise(after_jobs_of(1), pair) == :wait
+  expect advise(Game(), pair).verdict == plan_of([:build(:bench(33))], 22, 33)
+  expect advise(after_jobs_of(1), pair).verdict == :wait(22)
 }
 
 test "he passes over a sooner plan that would cost other strangers their date" {
   var game = after_jobs_of(3)
   (pair, others) = (pair_of(:fisherman, :painter), pair_of(:widow, :painter))
   expect game.tick == 2072 and game.stones_left() == 0
-  expect game.forecast(others) == 2107 and advise(game, others) == :wait
+  expect game.forecast(others) == 2107 and advise(game, others).verdict == :wait(2107)
   expect game.forecast(pair) == 5462
-  expect advise(game, pair) == plan_of([:take_down(:bench(44)), :build(:flight(55, 64))], 2457, 44)
+  expect advise(game, pair).verdict
+    == plan_of([:take_down(:bench(44)), :build(:flight(55, 64))], 2457, 44)
   work(edit game, [:take_down(:bench(44)), :build(:flight(15, 26))])
   expect game.forecast(pair) == 2456 and game.forecast(others) is none
 }
@@ -27,7 +30,8 @@ test "he passes over a sooner plan that would cost others their rounds" {
   var game = after_jobs_of(6)
   pair = pair_of(:baker, :captain)
   expect game.forecast(pair) == 7918
-  expect advise(game, pair) == plan_of([:take_down(:bench(44)), :build(:bench(22))], 7769, 33)
+  expect advise(game, pair).verdict
+    == plan_of([:take_down(:bench(44)), :build(:bench(22))], 7769, 33)
   work(edit game, [:take_down(:landing(15)), :build(:door(:bakery, 33))])
   expect game.forecast(pair) == 7740
 }
@@ -35,24 +39,24 @@ test "he passes over a sooner plan that would cost others their rounds" {
 test "each pair gets the plan that suits them" {
   game = opening_of(5)
   expect game.tick == 6483 and game.stones_left() == 4
-  expect advise(game, pair_of(:baker, :postwoman))
+  expect advise(game, pair_of(:baker, :postwoman)).verdict
     == plan_of([:build(:door(:post_office, 15))], 6531, 44)
-  expect advise(game, pair_of(:painter, :postwoman))
+  expect advise(game, pair_of(:painter, :postwoman)).verdict
     == plan_of([:build(:flight(4, 15)), :build(:flight(15, 26))], 6519, 26)
 }
 
 test "he brings a distant date forward" {
   (game, pair) = (opening_of(6), pair_of(:postwoman, :captain))
   expect game.tick == 7669 and game.forecast(pair) == 12_646
-  expect advise(game, pair) == plan_of([:build(:flight(15, 26))], 8017, 62)
+  expect advise(game, pair).verdict == plan_of([:build(:flight(15, 26))], 8017, 62)
 }
 
 test "friends at Never get a small plan or none" {
   var game = opening_of(3)
   work(edit game, [:take_down(:flight(6, 15))])
-  expect advise(game, pair_of(:baker, :fisherman)) is :plan(_)
+  expect advise(game, pair_of(:baker, :fisherman)).verdict is :ready(_)
   work(edit game, [:take_down(:landing(15))])
-  expect advise(game, pair_of(:baker, :fisherman)) == :no_small_plan
+  expect advise(game, pair_of(:baker, :fisherman)).verdict == :no_small_plan
 }
 
 type Chapter = Int where 1 <= it <= 6
@@ -118,7 +122,7 @@ test "his small plan is as good as the best that trying every job or two can fin
   game = strayed(chapter, is_hint_done, moves)
   pair = game.pairs()[Int(row) % game.pairs().size]
   best = best_by_trying_all(game, pair)
-  if advise(game, pair) is :plan(plan) and plan.jobs.size <= 2 {
+  if advise(game, pair).verdict is :ready(plan) and plan.jobs.size <= 2 {
     rebuilt = finished(game.village, plan.jobs).found() else panic("the plan can't be built")
     expect best == (plan.tick, Int(plan.jobs.size), rebuilt.cost())
     expect date_if_sound(game, pair, rebuilt) == plan.tick
@@ -138,7 +142,8 @@ fn overspent() -> Game {
 
 test "with too few stones for any small plan, he takes the player's work down" {
   expect overspent().stones_left() == 6
-  :plan(plan) = advise(overspent(), pair_of(:baker, :fisherman)) else panic("he has no plan")
+  :ready(plan) =
+    advise(overspent(), pair_of(:baker, :fisherman)).verdict else panic("he has no plan")
   expect plan.jobs.size > 2 and plan.jobs.any(job => job is :take_down(:bench(_)))
 }
 
@@ -148,7 +153,7 @@ fn date_after(game: Game, pair: Pair, jobs: [Job]) -> Int? {
 
 // Builds his plan for strangers at Never, and holds him to all that he says of it.
 fn follow_advice(edit game: Game, pair: Pair) {
-  :plan(plan) = advise(game, pair) else panic("he has no plan")
+  :ready(plan) = advise(game, pair).verdict else panic("he has no plan")
   expect date_after(game, pair, plan.jobs) == plan.tick
   for at in 0..plan.jobs.size {
     var rest = copy plan.jobs

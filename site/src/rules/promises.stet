@@ -154,7 +154,7 @@ pub proof fn a_reload_changes_nothing(game: Game, who: Resident, tick: Int) {
 // Whatever plan the mason gives can be built, and harms nobody. The pair then come together on the
 // tick and the landing that he named, and on no `tick` before it.
 pub proof fn the_mason_keeps_his_word(game: Game, pair: Pair, tick: Int) {
-  claim if mason.advise(game, pair) returns :plan(plan) {
+  claim if mason.advise(game, pair) returns answer and answer.verdict is :ready(plan) {
     plans.carried_out(game, plan.jobs) is :works(after)
       and plans.is_sound(game, after)
       and plan.tick > game.tick

@@ -46,7 +46,7 @@ tested claim if advice.plan is some(offered) {
 }
 
 // Nor is what he says of a kept plan, which is always about the jobs that the open pair has kept.
-tested claim if advice.answer is some(:kept(said)) {
+tested claim if advice.answer is some(said) and said.is_kept {
   preview.open_pair is some(pair)
     and advice.notebook.kept_plans.get(pair) is some(jobs)
     and kept.review(session.current, pair, jobs) == said
