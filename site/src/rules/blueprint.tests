@@ -13,8 +13,8 @@ test "in each blueprint, every pair meets however their rounds are staggered" {
   standing = from_pieces(pieces(population))
   expect standing.built == pieces(population) and standing.cost() <= allowance(population)
   for pair in pairs_among(population) {
-    one = rounds.plan(standing, pair.first, 0, rounds.at_home(pair.first))
-    other = rounds.plan(standing, pair.second, 0, rounds.at_home(pair.second))
+    one = rounds.timetable_for(standing, pair.first, 0, rounds.at_home(pair.first))
+    other = rounds.timetable_for(standing, pair.second, 0, rounds.at_home(pair.second))
     for lag in 0..other.round.size {
       lagging = Timetable { ..other, since: lag }
       expect next_meeting(one, lagging, lagging.settled_at()) is not none

@@ -55,7 +55,7 @@ pub fn Game.new() -> Game {
 }
 
 fn moving_in(village: Village, resident: Resident, now: Size) -> Timetable {
-  rounds.plan(village, resident, now, rounds.at_home(resident))
+  rounds.timetable_for(village, resident, now, rounds.at_home(resident))
 }
 
 pub fn Game.residents(self) -> List<Resident> { Resident.all[..@timetables.size] }
@@ -211,7 +211,7 @@ fn Game.advance(edit self) {
   }
 }
 
-// Replaces the village and replans every round. Returns false if there aren't the stones for it.
+// Replaces the village and every timetable. Returns false if there aren't the stones for it.
 pub fn Game.rebuild(edit self, take rebuilt: Village) -> Bool {
   // Building takes no time, and neither makes nor breaks a friendship.
   claim identical(self, Game { ..old self, village: @village, timetables: @timetables })
@@ -233,12 +233,13 @@ pub fn Game.rebuild(edit self, take rebuilt: Village) -> Bool {
   // So one resident's new timetable can be worked out without the others'.
   claim if result {
     every at, timetable in old @timetables {
-      @timetables[at] == rounds.plan(@village, Resident.all[at], @tick, timetable.beat_at(@tick))
+      @timetables[at]
+        == rounds.timetable_for(@village, Resident.all[at], @tick, timetable.beat_at(@tick))
     }
   }
 
   if rebuilt.cost() > allowance(@timetables.size) { return false }
-  @timetables = @residents().map(who => rounds.plan(rebuilt, who, @tick, @beat(who)))
+  @timetables = @residents().map(who => rounds.timetable_for(rebuilt, who, @tick, @beat(who)))
   @village = rebuilt
   true
 }
@@ -257,7 +258,7 @@ pub fn Game.welcome(edit self) {
   claim @timetables.size == old @timetables.size + (if is_due { 1 } else { 0 })
   claim identical(self, Game { ..old self, timetables: @timetables })
 
-  // A newcomer starts at home, knows nobody, and upsets nobody's plans.
+  // A newcomer starts at home, knows nobody, and upsets nobody's timetable.
   claim every at in old @timetables.size..@timetables.size {
     @timetables[at].beat_at(@tick) == rounds.at_home(Resident.all[at])
   }
@@ -280,7 +281,7 @@ pub fn Game.is_won(self) -> Bool {
   @timetables.size == Resident.all.size and @strangers().is_empty()
 }
 
-// All that's needed to carry a game on. The timetables can be planned again from the beats.
+// All that's needed to carry a game on. The timetables can be made again from the beats.
 pub data Snapshot {
   tick: Size = 0,
   built: List<Piece> = [],
@@ -312,7 +313,7 @@ pub fn Game.snapshot(self) -> Snapshot {
   }
 }
 
-// Whether this is `game` over again, with everyone's timetable planned afresh from where they were.
+// Whether this is `game` over again, with everyone's timetable made afresh from where they were.
 pub spec fn Game.carries_on(self, game: Game) -> Bool {
   @tick == game.tick
     and @last_introduction == game.last_introduction
@@ -338,8 +339,10 @@ pub fn Snapshot.restored(self) -> Game? {
   if standing.cost() > allowance(population) or pairs.size != @meeting_counts.size { return none }
   if @last_introduction > @tick or @meeting_counts.any(times => times > @tick) { return none }
 
-  timetables =
-    List.filled_by(population, at => rounds.plan(standing, Resident.all[at], @tick, @beats[at]))
+  timetables = List.filled_by(
+    population,
+    at => rounds.timetable_for(standing, Resident.all[at], @tick, @beats[at]),
+  )
   var meeting_counts = Map<Pair, Int>()
   for at, pair in pairs {
     invariant every counted, times in meeting_counts { 0 <= times <= @tick and pairs.has(counted) }

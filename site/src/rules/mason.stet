@@ -104,8 +104,8 @@ fn rank_of(game: Game, pair: Pair, jobs: [Job]) -> Rank? {
 
   rebuilt = try finished(game.village, jobs).found()
   if rebuilt.cost() > allowance(game.timetables.size) { return none }
-  one = rounds.plan(rebuilt, pair.first, game.tick, game.beat(pair.first))
-  other = rounds.plan(rebuilt, pair.second, game.tick, game.beat(pair.second))
+  one = rounds.timetable_for(rebuilt, pair.first, game.tick, game.beat(pair.first))
+  other = rounds.timetable_for(rebuilt, pair.second, game.tick, game.beat(pair.second))
   (try meetings.next_meeting_for_search(one, other, game.tick), Int(jobs.size), rebuilt.cost())
 }
 

@@ -65,8 +65,8 @@ pub spec fn is_sound(before: Game, after: Game) -> Bool {
 
 // A pair's date, if this village were to replace the game's.
 pub spec fn date_in(village: Village, game: Game, pair: Pair) -> Int? {
-  one = rounds.plan(village, pair.first, game.tick, game.beat(pair.first))
-  other = rounds.plan(village, pair.second, game.tick, game.beat(pair.second))
+  one = rounds.timetable_for(village, pair.first, game.tick, game.beat(pair.first))
+  other = rounds.timetable_for(village, pair.second, game.tick, game.beat(pair.second))
   next_meeting(one, other, game.tick)
 }
 

@@ -1,5 +1,5 @@
 // What a player can count on seeing, in any game and on any tick to come. The first four are worded
-// without the planner or the search, to catch a mistake that the rules of walking share with those.
+// without rounds.stet or the search, to catch a mistake that the rules of walking share with those.
 import ./game { Game }
 import ./hill { Site }
 import ./mason

@@ -75,9 +75,9 @@ pub fn at_home(resident: Resident) -> Beat {
   Beat { leg: resident.legs().size - 1, place: :indoors(resident.home), elapsed: indoor_ticks - 1 }
 }
 
-// Plans every tick from `now`, when the resident is at `beat`. They carry on from there if they
+// Covers every tick from `now`, when the resident is at `beat`. They carry on from there if they
 // can, and otherwise start again from home.
-pub fn plan(village: Village, resident: Resident, now: Size, beat: Beat) -> Timetable {
+pub fn timetable_for(village: Village, resident: Resident, now: Size, beat: Beat) -> Timetable {
   claim result.since == now and obeys(village, resident, result)
   claim result.beat_at(now) == walking.resumed(village, resident, beat)
 

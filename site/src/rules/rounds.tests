@@ -1,7 +1,7 @@
 import ./village { Piece, all_pieces, from_pieces }
 
 fn from_home(village: Village, resident: Resident) -> Timetable {
-  plan(village, resident, 0, at_home(resident))
+  timetable_for(village, resident, 0, at_home(resident))
 }
 
 test "the baker takes three steps in the time that the widow takes two" {
@@ -45,26 +45,27 @@ test "someone who can't finish their round stays at home" {
 
 test "someone on a flight finishes it, and turns back if that has become the shorter way" {
   beat = Beat { leg: 1, place: :flight(35, 44), elapsed: 22 }
-  timetable = plan(from_pieces([:flight(35, 44)]), :painter, 100, beat)
+  timetable = timetable_for(from_pieces([:flight(35, 44)]), :painter, 100, beat)
   expect timetable.beat_at(101).place == :flight(35, 44)
   expect timetable.beat_at(102).place == :landing(44)
   expect timetable.beat_at(105).place == :flight(44, 35)
 }
 
 test "someone whose flight is taken down starts again from home" {
-  timetable = plan(Village(), :widow, 50, Beat { leg: 0, place: :flight(55, 64), elapsed: 4 })
+  timetable =
+    timetable_for(Village(), :widow, 50, Beat { leg: 0, place: :flight(55, 64), elapsed: 4 })
   expect timetable.beat_at(50).place == :indoors(:cottage)
   expect timetable.beat_at(51).place == :landing(24)
 }
 
 test "someone who could finish their errand, but not their round, goes home at once" {
   beat = Beat { leg: 0, place: :flight(22, 31), elapsed: 4 }
-  timetable = plan(from_pieces([:flight(22, 31)]), :fisherman, 50, beat)
+  timetable = timetable_for(from_pieces([:flight(22, 31)]), :fisherman, 50, beat)
   expect timetable.beat_at(50).place == :indoors(:net_loft)
 }
 
 test "someone whose bench is taken away walks on at once" {
-  timetable = plan(Village(), :baker, 50, Beat { leg: 0, place: :landing(33), elapsed: 8 })
+  timetable = timetable_for(Village(), :baker, 50, Beat { leg: 0, place: :landing(33), elapsed: 8 })
   expect timetable.beat_at(50).place == :landing(33)
   expect timetable.beat_at(51).place == :flight(33, 44)
 }
@@ -75,14 +76,14 @@ fn generated(choices: [u8]) -> Village {
   from_pieces(landings + choices.map(n => all_pieces[Int(n) * 7 % all_pieces.size]))
 }
 
-test "planning again in the same village changes nothing" (
+test "making a timetable again in the same village changes nothing" (
   choices: List<u8>,
   resident: Resident,
   now: u8,
 ) {
   standing = generated(choices)
   first = from_home(standing, resident)
-  again = plan(standing, resident, now, first.beat_at(now))
+  again = timetable_for(standing, resident, now, first.beat_at(now))
   for tick in Int(now)..Int(now) + 500 { expect again.beat_at(tick) == first.beat_at(tick) }
 }
 

@@ -1,5 +1,5 @@
 // The rules of walking, from one tick to the next. Only proofs use them: they're what a timetable
-// is proved to obey. So they take their numbers from README.md, and not from the planner.
+// is proved to obey. So they take their numbers from README.md, and not from rounds.stet.
 import ./hill { Building }
 import ./residents { Resident }
 import ./rounds { route_for, way_on }

@@ -41,7 +41,7 @@ fn sketch() -> Game? {
   if trial.rebuild(rebuilt) { trial } else { none }
 }
 
-// The residents whose routes are drawn. When nothing is being planned, the view is left clear.
+// The residents whose routes are drawn. With no tool and no open row, the view is left clear.
 pub live spotlit: List<Resident> = match (@pointed_out, @open_pair) {
   (some(who), _) => [who]
   _ if mode.tool is not none => session.residents

@@ -1,4 +1,4 @@
-// The steps by which a planned timetable is proved to obey the rules of walking.
+// The steps by which a new timetable is proved to obey the rules of walking.
 part of rounds
 
 spec fn last(beats: [Beat]) -> Beat {
