@@ -27,7 +27,7 @@ button:not(.primary, .plain, .ghost, .link, .danger, :disabled):hover { border-c
 button:not(.plain)[aria-pressed="true"] { background: var(--ink); border-color: var(--ink); color: var(--sheet) }
 
 /* The zoom buttons go in the sky, where they cover nothing that can be built on. */
-.stage :has(> button[aria-label="Zoom in"]) { inset: 0.4rem 0.4rem auto auto }
+.stage .zoomable-buttons { inset: 0.4rem 0.4rem auto auto }
 
 /* The hill doesn't glide while the keyboard is on a + or ×, so Enter never builds out of sight. */
 .stage .zoomable-picture:has(.target:focus-visible) { transition: none }

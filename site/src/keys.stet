@@ -1,11 +1,9 @@
 // The keyboard shortcuts.
 import widgets/shortcuts { Command }
 import ./panels/toolbox { all_tools }
-import ./rules/calendar
 import ./rules/tools { Tool }
 import ./state/mode
 import ./state/moves
-import ./state/session
 import ./words
 
 pub type Shortcut = pick_up(tool: Tool) | put_down | undo | play | skip
@@ -30,6 +28,6 @@ pub fn press(event: KeyEvent) {
     :put_down => if mode.tool is some(tool) { moves.toggle_tool(tool) }
     :undo => moves.undo_job()
     :play => moves.toggle_clock()
-    :skip => moves.skip_to(calendar.next_introduction(session.current))
+    :skip => moves.skip_to_introduction()
   }
 }

@@ -9,6 +9,7 @@ import ../state/moves
 import ../state/preview
 import ../state/session
 import ../words
+import ./wary { WaryButton }
 
 pub view Mason(pair: Pair) {
   fn ask(click: PointerEvent) {
@@ -24,7 +25,7 @@ pub view Mason(pair: Pair) {
   fn present_answer(click: PointerEvent) {
     if advice.plan is not none { frame.show_all() }
     Window.scroll_into_view("mason")
-    presses.note_asking(click)
+    presses.note(:asking, click)
   }
 
   // The focus falls back to this element when a button that had it goes.
@@ -81,15 +82,9 @@ view Jobs(entries: List<Entry>) {
 view Choices(pair: Pair) {
   <div class="row">
     if advice.plan is not none {
-      <button class="primary" on.click={if presses.is_meant(event) { moves.build_plan(pair) }}>
-        "Build it"
-      </button>
+      <WaryButton class="primary" does={:build_plan(pair)}>"Build it"</WaryButton>
     }
-    <button on.click={if presses.is_meant(event) { moves.decline_plan(pair) }}>
-      "No thanks"
-    </button>
-    <button on.click={if presses.is_meant(event) { moves.keep_plan(pair) }}>
-      "Keep it for later"
-    </button>
+    <WaryButton does={:decline_plan(pair)}>"No thanks"</WaryButton>
+    <WaryButton does={:keep_plan(pair)}>"Keep it for later"</WaryButton>
   </div>
 }

@@ -1,12 +1,12 @@
 // The clock, and the buttons that run it.
 import icons { Icon }
-import ../presses
 import ../rules/calendar
 import ../rules/game { day_of }
 import ../state/mode
 import ../state/moves
 import ../state/pace
 import ../state/session
+import ./wary { WaryButton }
 
 pub view Controls() {
   live introduction = calendar.next_introduction(session.current)
@@ -23,13 +23,13 @@ pub view Controls() {
     <button aria-pressed={pace.is_brisk} on.click={pace.toggle_brisk()}>
       <Icon name={icons.fast_forward}/>"Brisk"
     </button>
-    <button
+    <WaryButton
       class="skip"
       class.primary={@introduction is not none}
       disabled={@introduction is none}
-      on.click={if presses.is_meant(event) { moves.skip_to(@introduction) }}
+      does={:skip_to_introduction}
     >
       <Icon name={icons.skip_forward}/>"Skip to the next introduction"
-    </button>
+    </WaryButton>
   </section>
 }

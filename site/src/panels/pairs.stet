@@ -1,6 +1,5 @@
 // The strip calendar, which has a row for each pair.
 import ../picture/people { Portrait }
-import ../presses
 import ../rules/calendar { Outlook }
 import ../rules/hill
 import ../rules/residents { Pair }
@@ -11,6 +10,7 @@ import ../state/session
 import ../words
 import ./answer { Mason }
 import ./strips { Strip }
+import ./wary { WaryButton }
 
 pub view Calendar() {
   live strangers = session.current.strangers()
@@ -111,12 +111,7 @@ view Skip(pair: Pair) {
     </p>
   }
   if advice.plan is none or session.current.forecast(pair) is not none {
-    <button
-      class="small"
-      on.click={if presses.is_meant(event) { moves.skip_to(session.current.forecast(pair)) }}
-    >
-      "Skip to their meeting"
-    </button>
+    <WaryButton class="small" does={:skip_to_meeting(pair)}>"Skip to their meeting"</WaryButton>
   }
 }
 

@@ -24,7 +24,7 @@ pub view Scene() {
     viewBox="0 0 {geometry.width} {geometry.height}"
     role="group"
     aria-label="The village"
-    on.pointerdown={frame.note_press(event)}
+    on.pointerdown={frame.intercept(event)}
   >
     <g aria-hidden="true">
       <scenery.Sky tick={session.tick}/>

@@ -29,7 +29,7 @@ view Target(tool: Tool, piece: Piece) {
     tabindex="0"
     aria-label={words.job(tool, piece)}
     on.click={
-      frame.note_job(event)
+      frame.hold_still(event)
       moves.use_tool(piece)
     }
     on.keydown.enter={moves.use_tool(piece)}

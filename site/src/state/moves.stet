@@ -1,6 +1,7 @@
 // The player's moves, and the running clock. Each of the other files here looks after one part of
 // the page's state, and whatever changes several parts, or has to be saved, goes through this one.
 import widgets/toasts
+import ../rules/calendar
 import ../rules/game { Game }
 import ../rules/kept
 import ../rules/mason
@@ -93,8 +94,11 @@ pub fn stop_clock() {
   if mode.is_running { toggle_clock() }
 }
 
+pub fn skip_to_meeting(pair: Pair) { skip_to(session.current.forecast(pair)) }
+pub fn skip_to_introduction() { skip_to(calendar.next_introduction(session.current)) }
+
 // Runs through every tick up to a meeting, and stops there.
-pub fn skip_to(meeting: Int?) {
+fn skip_to(meeting: Int?) {
   end = meeting else return
   clear_for(:skip)
   enter(:paused)

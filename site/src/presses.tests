@@ -1,7 +1,7 @@
 // A second press that lands on whatever the mason's answer has put under the finger.
 import test_tabs { BoundingBox, BrowserTab, wait }
-import ../helpers { click_at, jobs, keep_for, marked, open_phone, tap_at, text_of, work }
-import ../picture/geometry { Point }
+import ./helpers { click_at, jobs, keep_for, marked, open_phone, tap_at, text_of, work }
+import ./picture/geometry { Point }
 
 with test_tabs
 
