@@ -1,25 +1,10 @@
 // A kept plan is only its jobs. The game moves on, so all else is worked out when it's shown.
 import ./answers { Answer, Entry, Verdict }
-import ./game { Game, allowance }
+import ./game { Game }
 import ./mason
-import ./plans { Job, Snag, carried_out, date_in, finished }
+import ./plans { Job, carried_out }
 import ./residents { Pair }
 import ./village { Village }
-import ./walking { has_round }
-
-spec fn is_to_blame(snag: Snag, game: Game, jobs: [Job]) -> Bool {
-  :works(rebuilt) =
-    finished(game.village, jobs) else return snag is :impossible(job) and jobs.has(job)
-  match snag {
-    :impossible(_) => false
-    :short_of(stones) => 0 < stones and stones == rebuilt.cost() - allowance(game.timetables.size)
-    :cuts_round(who) => has_round(game.village, who) and not has_round(rebuilt, who)
-    :parts(strangers) => game.strangers().has(strangers)
-      and game.forecast(strangers) is not none
-      and date_in(rebuilt, game, strangers) is none
-    :no_meeting => carried_out(game, jobs) is :works(_)
-  }
-}
 
 pub fn review(game: Game, pair: Pair, jobs: [Job]) -> Answer {
   claim result.is_kept and result.verdict is :ready(_) | :snagged(_) | :all_done
@@ -37,7 +22,9 @@ pub fn review(game: Game, pair: Pair, jobs: [Job]) -> Answer {
   }
 
   // What he blames is really so, and he only blames the want of a meeting if the plan is sound.
-  claim if result.verdict is :snagged(snag) { is_to_blame(snag, game, rest) }
+  claim if result.verdict is :snagged(snag) {
+    snag.blocks(game, rest) or (snag is :no_meeting and carried_out(game, rest) is :works(_))
+  }
 
   entries = ticked_off(game.village, jobs)
   left = entries.filter(entry => not entry.is_done).map(entry => entry.job)

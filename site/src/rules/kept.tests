@@ -1,4 +1,5 @@
 import ./hinted { after_jobs_of, hinted_jobs, opening_of, work }
+import ./plans { Snag, finished }
 import ./village { all_pieces }
 
 const pair = Pair { first: :baker, second: :widow }

@@ -23,7 +23,7 @@ pub fn advise(game: Game, pair: Pair) -> Answer {
 
   // If a sound plan on his list beats their date, he gives one that's at least as soon.
   claim every jobs in small_plans(game.village) {
-    if checked(game, pair, jobs) is :works(rival) and beats(rival.tick, game.forecast(pair)) {
+    if checked(game, pair, jobs) returns :works(rival) and beats(rival.tick, game.forecast(pair)) {
       result.verdict is :ready(plan) and plan.tick <= rival.tick
     }
   }
@@ -53,6 +53,10 @@ pub fn checked(game: Game, pair: Pair, jobs: [Job]) -> Outcome<Plan> {
     result is :works(_)
   }
 
+  claim if result is :snagged(snag) {
+    snag.blocks(game, jobs) or (snag is :no_meeting and carried_out(game, jobs) is :works(_))
+  }
+
   match carried_out(game, jobs) {
     :works(after) if calendar.outlook(after, pair) is :meeting(tick, site) =>
       :works(Plan { jobs, tick, site })
@@ -80,7 +84,7 @@ fn best_small_plan(game: Game, pair: Pair) -> Plan? {
     }
 
     invariant every earlier in candidates[..at] {
-      if checked(game, pair, earlier) is :works(rival) and beats(rival.tick, present) {
+      if checked(game, pair, earlier) returns :works(rival) and beats(rival.tick, present) {
         best is some((_, plan)) and plan.tick <= rival.tick
       }
     }
@@ -98,7 +102,7 @@ fn beats(tick: Int, date: Int?) -> Bool {
 }
 
 fn rank_of(game: Game, pair: Pair, jobs: [Job]) -> Rank? {
-  claim if checked(game, pair, jobs) is :works(plan) {
+  claim if checked(game, pair, jobs) returns :works(plan) {
     result is some(rank) and rank.0 == plan.tick
   }
 

@@ -70,10 +70,25 @@ pub spec fn date_in(village: Village, game: Game, pair: Pair) -> Int? {
   next_meeting(one, other, game.tick)
 }
 
+// Whether this really keeps some jobs from being built. The want of a meeting never does.
+pub spec fn Snag.blocks(self, game: Game, jobs: [Job]) -> Bool {
+  :works(rebuilt) =
+    finished(game.village, jobs) else return self is :impossible(job) and jobs.has(job)
+  match self {
+    :impossible(_) | :no_meeting => false
+    :short_of(stones) => 0 < stones and stones == rebuilt.cost() - allowance(game.timetables.size)
+    :cuts_round(who) => has_round(game.village, who) and not has_round(rebuilt, who)
+    :parts(strangers) => game.strangers().has(strangers)
+      and game.forecast(strangers) is not none
+      and date_in(rebuilt, game, strangers) is none
+  }
+}
+
 // Gives the game after a plan, if that can be built and is sound. Where several things are in the
 // way, the order of these checks decides which one the mason names.
 pub fn carried_out(game: Game, jobs: [Job]) -> Outcome<Game> {
   claim if result is :works(after) { is_sound(game, after) }
+  claim if result is :snagged(snag) { snag.blocks(game, jobs) }
 
   // It's only refused if a job can't be done, the stones are short, or it would do harm.
   claim if result is :snagged(_) and finished(game.village, jobs) is :works(village) {
@@ -107,15 +122,15 @@ pub fn carried_out(game: Game, jobs: [Job]) -> Outcome<Game> {
 
   missing = rebuilt.cost() - allowance(game.timetables.size)
   if missing > 0 { return :snagged(:short_of(missing)) }
-  for who in game.residents() {
-    if loses_round(game.village, rebuilt, who) { return :snagged(:cuts_round(who)) }
+  if game.residents().first_where(who => loses_round(game.village, rebuilt, who)) is some(who) {
+    return :snagged(:cuts_round(who))
   }
 
   // Making everyone's timetable is the slow part, so it waits until the quick checks have passed.
   var after = copy game
   _ = after.rebuild(rebuilt)
-  for strangers in game.strangers() {
-    if loses_date(game, after, strangers) { return :snagged(:parts(strangers)) }
+  if game.strangers().first_where(pair => loses_date(game, after, pair)) is some(strangers) {
+    return :snagged(:parts(strangers))
   }
 
   :works(after)

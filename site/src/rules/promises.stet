@@ -155,11 +155,13 @@ pub proof fn a_reload_changes_nothing(game: Game, who: Resident, tick: Int) {
 // tick and the landing that he named, and on no `tick` before it.
 pub proof fn the_mason_keeps_his_word(game: Game, pair: Pair, tick: Int) {
   claim if mason.advise(game, pair) returns answer and answer.verdict is :ready(plan) {
-    plans.carried_out(game, plan.jobs) is :works(after)
-      and plans.is_sound(game, after)
-      and plan.tick > game.tick
-      and after.meet_at(pair, plan.tick)
-      and after.timetable(pair.first).landing_at(plan.tick) == plan.site
-      and if game.tick < tick < plan.tick { not after.meet_at(pair, tick) }
+    plans.carried_out(game, plan.jobs) is :works(_)
+      and if plans.carried_out(game, plan.jobs) returns :works(after) {
+        plans.is_sound(game, after)
+          and plan.tick > game.tick
+          and after.meet_at(pair, plan.tick)
+          and after.timetable(pair.first).landing_at(plan.tick) == plan.site
+          and if game.tick < tick < plan.tick { not after.meet_at(pair, tick) }
+      }
   }
 }
