@@ -8,7 +8,7 @@
 circle { fill: #fff3b8; stroke: color-mix(in oklab, var(--coat) 80%, #fff); stroke-width: 2.6 }
 
 @media (prefers-reduced-motion: no-preference) {
-  .garland, .baskets, .washing { animation: appear 1.2s }
+  .rope-and-washing, .baskets, .washing { animation: appear 1.2s }
 }
 
 @keyframes appear { from { opacity: 0 } }

@@ -12,7 +12,7 @@ pub view Garlands() {
 
   // The baskets come last, so that nobody's washing hides one.
   <g class="garlands" class.faint={mode.tool is not none}>
-    for pair in @friends key words.names(pair) { <Garland pair={pair}/> }
+    for pair in @friends key words.names(pair) { <RopeAndWashing pair={pair}/> }
     for pair in @friends key words.names(pair) { <Baskets pair={pair}/> }
   </g>
 }
@@ -26,6 +26,7 @@ fn Rope.at(self, share: F64) -> Point {
   @from.toward(@pull, share).toward(@pull.toward(@to, share), share)
 }
 
+fn Rope.pulled_right(self, by: F64) -> Rope { Rope { ..self, pull: @pull.moved(by, 0.0) } }
 fn Rope.outline(self) -> Text { "M {@from.text()} Q {@pull.text()} {@to.text()}" }
 
 fn rope_between(pair: Pair) -> Rope {
@@ -38,54 +39,52 @@ fn rope_between(pair: Pair) -> Rope {
   Rope { from, pull: from.toward(to, 0.5).moved(swing, sag), to }
 }
 
-// Odile and Pia's rope runs behind stairs and side doors all the way, so their washing has a second
-// one, which swings out to the other side.
-fn washing_line(pair: Pair) -> Rope {
-  rope = rope_between(pair)
-  has_own_line = pair == Pair { first: :widow, second: :postwoman }
-  if has_own_line { Rope { ..rope, pull: rope.pull.moved(300.0, 0.0) } } else { rope }
+// Where a pair's washing hangs. Its middle is `along` of the way from the first one's home. If
+// their rope is hidden all the way, it has a second one, which is pulled `second_rope` further
+// right.
+data Pegging { along: F64, second_rope: F64? = none }
+
+// No formula gives these places. Each is a stretch where counting pixels, with every piece built,
+// shows the washing to be clear of the buildings, the stonework and other washing. test/washing.mjs
+// checks them all. If that fails after a house has moved, test/aids/find_pegging.mjs finds another.
+table pegging(first: Resident, second: Resident) -> Pegging {
+  :baker      | :fisherman  => Pegging { along: 0.68 }
+  :baker      | :painter    => Pegging { along: 0.29 }
+  :baker      | :postwoman  => Pegging { along: 0.59 }
+  :baker      | :captain    => Pegging { along: 0.31 }
+  :widow      | :fisherman  => Pegging { along: 0.53 }
+  :widow      | :schoolgirl => Pegging { along: 0.67 }
+  :widow      | :postwoman  => Pegging { along: 0.66, second_rope: 300.0 }
+  :widow      | :captain    => Pegging { along: 0.6 }
+  :fisherman  | :painter    => Pegging { along: 0.31 }
+  :fisherman  | :captain    => Pegging { along: 0.6 }
+  :painter    | :schoolgirl => Pegging { along: 0.55 }
+  :painter    | :postwoman  => Pegging { along: 0.39 }
+  :painter    | :captain    => Pegging { along: 0.11 }
+  :schoolgirl | :captain    => Pegging { along: 0.72 }
+  _           | _           => Pegging { along: 0.5 }
 }
 
-// How far along its line the middle of a pair's washing hangs. Each is a stretch that's clear of
-// the buildings, of all that can be built and of other washing, which test/washing.mjs checks.
-table clear_stretch(first: Resident, second: Resident) -> F64 {
-  :baker      | :fisherman  => 0.68
-  :baker      | :painter    => 0.29
-  :baker      | :postwoman  => 0.59
-  :baker      | :captain    => 0.31
-  :widow      | :fisherman  => 0.53
-  :widow      | :schoolgirl => 0.67
-  :widow      | :postwoman  => 0.66
-  :widow      | :captain    => 0.6
-  :fisherman  | :painter    => 0.31
-  :fisherman  | :captain    => 0.6
-  :painter    | :schoolgirl => 0.55
-  :painter    | :postwoman  => 0.39
-  :painter    | :captain    => 0.11
-  :schoolgirl | :captain    => 0.72
-  _           | _           => 0.5
-}
-
-view Garland(pair: Pair) {
+view RopeAndWashing(pair: Pair) {
   live rope = rope_between(pair)
 
-  <g class="garland" data-pair={words.names(pair)}>
+  <g class="rope-and-washing" data-pair={words.names(pair)}>
     <path class="rope" d={@rope.outline()}/>
     if stage_of(pair) == :washing { <Washing pair={pair}/> }
   </g>
 }
 
 view Washing(pair: Pair) {
-  live line = washing_line(pair)
-  live middle = clear_stretch(pair.first, pair.second)
+  live pegged = pegging(pair.first, pair.second)
+  live line = rope_between(pair).pulled_right(@pegged.second_rope else 0.0)
 
   // The washing is pegged at the same spacing, however long the line is.
   live peg_gap = 19.0 / (@line.to.x - @line.from.x).hypot(@line.to.y - @line.from.y)
 
-  if @line != rope_between(pair) { <path class="rope" d={@line.outline()}/> }
+  if @pegged.second_rope is not none { <path class="rope" d={@line.outline()}/> }
   for peg, outline in laundry key peg {
     owner = if peg % 2 == 0 { pair.first } else { pair.second }
-    <g transform={@line.at(@middle + F64(peg - 2) * @peg_gap).translation()}>
+    <g transform={@line.at(@pegged.along + F64(peg - 2) * @peg_gap).translation()}>
       <path class="washing who-{owner.name}" class.linen={peg == 2} d={outline}/>
     </g>
   }

@@ -15,7 +15,7 @@ test "the second meeting hangs baskets between two homes, and the fifth hangs wa
     }
   }
 
-  rope = tab.attribute(css(".garland > .rope"), "d") else ""
+  rope = tab.attribute(css(".rope-and-washing > .rope"), "d") else ""
   expect rope.starts_with("M 335.0 459.0") and rope.ends_with("585.0 459.0")
 }
 
@@ -26,7 +26,7 @@ test "each pair has its own count, and its own rope between its own homes" {
   introduce_everyone(tab)
   expect text_of(tab, ".names, .times")
     == "Bruno & Odile | ♥ 7 | Bruno & Falco | ♥ 1 | Odile & Falco | ♥ 5"
-  expect tab.count(css(".garland")) == 2 and tab.count(css(".washing")) == 2 * 5
+  expect tab.count(css(".rope-and-washing")) == 2 and tab.count(css(".washing")) == 2 * 5
   rope = tab.attribute(css("[data-pair='Odile & Falco'] > .rope"), "d") else ""
   expect rope.starts_with("M 585.0 459.0") and rope.ends_with("835.0 619.0")
 }
