@@ -1,6 +1,9 @@
 import test_tabs { BrowserTab, css, open_blank_tab }
 import ./picture/geometry { Point }
+import ./rules/hinted { hinted_jobs }
 import ./rules/residents { Resident }
+import ./rules/tools { Tool }
+import ./words
 
 // Does a job such as "Build Salt Landing", and picks up its tool first if need be.
 pub fn work(tab: BrowserTab, tool: Str, job: Str) {
@@ -20,42 +23,11 @@ pub fn drawn_ticks(tab: BrowserTab, strip: Str, mark: Str, side: Str = "left") -
   })
 }
 
-fn join(tab: BrowserTab, lower: Str, upper: Str) {
-  work(tab, "Flight", "Build a flight from {lower} Landing to {upper} Landing")
-}
-
 // Does just what the old mason's hint for a chapter says.
 pub fn follow_hint(tab: BrowserTab, chapter: Int) {
-  match chapter {
-    1 => work(tab, "Bench", "Build a bench on Fig Tree Landing")
-    2 => {
-      work(tab, "Landing", "Build Salt Landing")
-      join(tab, "Sardine", "Salt")
-      join(tab, "Salt", "Lace")
-      join(tab, "Crust", "Melon")
-    }
-    3 => {
-      work(tab, "Door", "Build a door from the studio to Millstone Landing")
-      join(tab, "Lizard", "Halfway")
-      work(tab, "Take down", "Take down the flight from Crust Landing to Melon Landing")
-      join(tab, "Cypress", "Spyglass")
-      work(tab, "Take down", "Take down the bench on Fig Tree Landing")
-      work(tab, "Bench", "Build a bench on Halfway Landing")
-    }
-    4 => {
-      work(tab, "Landing", "Build Gull Landing")
-      join(tab, "Limpet", "Gull")
-      join(tab, "Gull", "Crust")
-    }
-    5 => {
-      join(tab, "Penny", "Salt")
-      work(tab, "Bench", "Build a bench on Fig Tree Landing")
-    }
-    else => {
-      work(tab, "Landing", "Build Lemon Landing")
-      join(tab, "Melon", "Lemon")
-      join(tab, "Fig Tree", "Lemon")
-    }
+  for job in hinted_jobs(chapter) {
+    tool: Tool = if job is :build(piece) { :build(piece.kind()) } else { :take_down }
+    work(tab, words.tool_name(tool), words.planned_job(job))
   }
 }
 

@@ -1,4 +1,4 @@
-import ./tools { Tool }
+import ./hinted { Whim, indulge }
 import ./village { from_pieces }
 
 const baker_and_widow = Pair { first: :baker, second: :widow }
@@ -53,7 +53,7 @@ test "the last stone can be spent, but no more" {
   expect game.village.built.size == 2
 }
 
-test "a newcomer only moves in once everyone has met, and brings stones" {
+test "a newcomer only whims in once everyone has met, and brings stones" {
   var game = Game()
   game.welcome()
   expect game.residents() == [:baker, :widow]
@@ -67,10 +67,8 @@ test "a newcomer only moves in once everyone has met, and brings stones" {
 
 expect [2, 3, 4, 5, 6, 7].map(population => allowance(population)) == [4, 10, 14, 19, 23, 28]
 
-data Move { tool: Tool, target: u8, ticks_after: u8 }
-
-// Everyone has moved in, and has stairs for their round. The moves then disturb them in mid-stride.
-fn crowded_game(moves: [Move]) -> Game {
+// Everyone has moved in, and has stairs for their round. The whims then disturb them in mid-stride.
+fn crowded_game(whims: [Whim]) -> Game {
   built: List<Piece> = [
     :landing(11), :landing(15), :flight(0, 11), :flight(11, 22), :flight(4, 15), :flight(6, 15),
     :flight(15, 24), :flight(35, 44), :flight(53, 62), :bench(44),
@@ -78,20 +76,14 @@ fn crowded_game(moves: [Move]) -> Game {
   beats = Resident.all.map(who => rounds.at_home(who))
   snapshot = Snapshot { built, beats, meeting_counts: List.filled(21, Size(0)) }
   var game = snapshot.restored() else panic("the crowded game can't be restored")
-  for move in moves {
-    targets = move.tool.targets(game.village)
-    if targets.is_empty() { continue }
-    _ = game.rebuild(move.tool.applied(game.village, targets[Int(move.target) % targets.size]))
-    game.run_until(game.tick + move.ticks_after)
-  }
-
+  indulge(edit game, whims)
   game
 }
 
 test "after any rebuilding, a forecast is the next tick that brings two people together" (
-  moves: [Move; 6],
+  whims: [Whim; 6],
 ) {
-  var game = crowded_game(moves)
+  var game = crowded_game(whims)
   forecasts = game.pairs().map(pair => game.forecast(pair))
   var arrivals = Map<Pair, Int>()
   for _ in 0..600 {
@@ -111,8 +103,8 @@ test "after any rebuilding, a forecast is the next tick that brings two people t
   }
 }
 
-test "a restored game has the same future as the one that was saved" (moves: [Move; 6]) {
-  game = crowded_game(moves)
+test "a restored game has the same future as the one that was saved" (whims: [Whim; 6]) {
+  game = crowded_game(whims)
   restored = game.snapshot().restored() else panic("the game can't be restored")
   expect restored.snapshot() == game.snapshot()
   for who in game.residents() {

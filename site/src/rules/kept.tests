@@ -1,4 +1,4 @@
-import ./hinted { after_jobs_of, hinted_jobs, opening_of, work }
+import ./hinted { Chapter, after_jobs_of, expect_meeting, hinted_jobs, opening_of, work }
 import ./plans { Snag, finished }
 import ./village { all_pieces }
 
@@ -25,10 +25,8 @@ test "a kept plan's meeting is worked out afresh, and happens just then" {
   expect (plan.jobs, plan.tick, plan.site) == (fig_tree, tick, site)
   var built = copy game
   work(edit built, fig_tree)
-  built.run_until(tick - 1)
-  expect built.times_met(pair) == 0
-  built.run_until(tick)
-  expect built.times_met(pair) == 1 and built.beat(:widow).place == :landing(site)
+  expect_meeting(edit built, pair, plan)
+  expect built.times_met(pair) == 1
 }
 
 fn snag_of(game: Game, jobs: [Job]) -> Snag? {
@@ -107,8 +105,6 @@ test "a sound plan isn't offered if it gives the pair no date" {
     == :snagged(:no_meeting)
 }
 
-type Chapter = Int where 1 <= it <= 6
-
 // Each pick chooses one of the jobs that could be done in its turn. Stones aren't counted.
 fn picked(village: Village, picks: [u8]) -> List<Job> {
   var standing = copy village, jobs = List<Job>()
@@ -139,13 +135,8 @@ test "whatever has happened since, he has an answer, and the clock bears out any
   game.run_until(game.tick + ticks)
   chosen = game.pairs()[Int(row) % game.pairs().size]
   :ready(plan) = review(game, chosen, jobs).verdict else return
-  times = game.times_met(chosen)
   game = carried_out(game, plan.jobs).found() else panic("the plan can't be built")
-  game.run_until(plan.tick - 1)
-  expect game.times_met(chosen) == times
-  game.run_until(plan.tick)
-  expect game.times_met(chosen) == times + 1
-  expect game.beat(chosen.second).place == :landing(plan.site)
+  expect_meeting(edit game, chosen, plan)
 }
 
 // Jobs that are picked at random seldom make a plan, so these come from the hints.

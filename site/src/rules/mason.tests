@@ -1,6 +1,6 @@
 import ./answers { Verdict }
 import ./hill { Site }
-import ./hinted { after_jobs_of, opening_of, work }
+import ./hinted { Chapter, Whim, after_jobs_of, expect_meeting, indulge, opening_of, work }
 import ./residents { Resident }
 import ./tools { Tool }
 import ./village { Piece }
@@ -59,19 +59,10 @@ test "friends at Never get a small plan or none" {
   expect advise(game, pair_of(:baker, :fisherman)).verdict == :no_small_plan
 }
 
-type Chapter = Int where 1 <= it <= 6
-data Move { tool: Tool, target: u8, ticks_after: u8 }
-
 // A player follows the hints for a while, and then strays from them.
-fn strayed(chapter: Chapter, is_hint_done: Bool, moves: [Move]) -> Game {
+fn strayed(chapter: Chapter, is_hint_done: Bool, whims: [Whim]) -> Game {
   var game = if is_hint_done { after_jobs_of(chapter) } else { opening_of(chapter) }
-  for move in moves {
-    targets = move.tool.targets(game.village)
-    if targets.is_empty() { continue }
-    _ = game.rebuild(move.tool.applied(game.village, targets[Int(move.target) % targets.size]))
-    game.run_until(game.tick + move.ticks_after)
-  }
-
+  indulge(edit game, whims)
   game
 }
 
@@ -115,11 +106,11 @@ fn best_by_trying_all(game: Game, pair: Pair) -> (Int, Int, Int)? {
 test "his small plan is as good as the best that trying every job or two can find" (
   chapter: Chapter,
   is_hint_done: Bool,
-  moves: [Move; 3],
+  whims: [Whim; 3],
   row: u8,
 ) {
   set_time_limit(5m)
-  game = strayed(chapter, is_hint_done, moves)
+  game = strayed(chapter, is_hint_done, whims)
   pair = game.pairs()[Int(row) % game.pairs().size]
   best = best_by_trying_all(game, pair)
   if advise(game, pair).verdict is :ready(plan) and plan.jobs.size <= 2 {
@@ -162,18 +153,16 @@ fn follow_advice(edit game: Game, pair: Pair) {
   }
 
   game = carried_out(game, plan.jobs).found() else panic("the plan can't be built")
-  game.run_until(plan.tick - 1)
-  expect game.times_met(pair) == 0
-  game.run_until(plan.tick)
-  expect game.times_met(pair) == 1 and game.beat(pair.first).place == :landing(plan.site)
+  expect_meeting(edit game, pair, plan)
+  expect game.times_met(pair) == 1
 }
 
 test "however a player has strayed, his plans are sound, have no idle job and end the chapter" (
   chapter: Chapter,
-  moves: [Move; 12],
+  whims: [Whim; 12],
 ) {
   set_time_limit(5m)
-  var game = strayed(chapter, false, moves)
+  var game = strayed(chapter, false, whims)
   while game.strangers().last() is some(pair) {
     match game.forecast(pair) {
       some(date) => game.run_until(date)
