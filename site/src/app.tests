@@ -1,5 +1,5 @@
-import test_tabs { BrowserTab, css, open_blank_tab, open_tab, role, wait }
-import ./helpers { follow_hint, open_row, play_to, text_of }
+import test_tabs { BrowserTab, css, open_tab, role, wait }
+import ./helpers { follow_hint, open_row, open_small_phone, play_to, text_of }
 import ./rules/residents { Resident }
 
 with test_tabs
@@ -74,10 +74,7 @@ test "the clock never runs behind a dialog, whichever button opens one" {
 }
 
 test "the page fits a phone, and a tap builds" {
-  tab = open_blank_tab()
-  tab.add_touch_screen()
-  tab.resize(360, 740)
-  tab.visit("/")
+  tab = open_small_phone()
   tab.tap("Bench")
   tab.tap("Build a bench on Fig Tree Landing")
   tab.tap("Skip to the next introduction")

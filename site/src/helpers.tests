@@ -37,13 +37,32 @@ pub fn introduce_everyone(tab: BrowserTab) {
   }
 }
 
+pub fn welcome_newcomer(tab: BrowserTab) { tab.click(css(".story .primary")) }
+
 // Plays from the start of the game to the start of a chapter.
 pub fn play_to(tab: BrowserTab, chapter: Int) {
   for earlier in 1..chapter {
     follow_hint(tab, earlier)
     introduce_everyone(tab)
-    tab.click(css(".story .primary"))
+    welcome_newcomer(tab)
   }
+}
+
+// Plays on by the hints, once a chapter's jobs are done, and gives the ending's count of plans.
+pub fn finish_from(tab: BrowserTab, chapter: Int) -> Text {
+  introduce_everyone(tab)
+  for next in chapter + 1..=6 {
+    welcome_newcomer(tab)
+    follow_hint(tab, next)
+    introduce_everyone(tab)
+  }
+
+  expect tab.has_text(css(".story"), "It took 38 days.")
+  text_of(tab, ".credit")
+}
+
+pub fn start_again(tab: BrowserTab) {
+  for label in ["Start again", "Clear the hillside"] { tab.click(label) }
 }
 
 pub fn open_row(tab: BrowserTab, names: Str) {
@@ -77,13 +96,15 @@ pub fn places(tab: BrowserTab) -> List<Text?> {
   )
 }
 
-pub fn open_phone() -> BrowserTab {
+pub fn open_phone(width: Int = 390, height: Int = 750) -> BrowserTab {
   tab = open_blank_tab()
   tab.add_touch_screen()
-  tab.resize(390, 750)
+  tab.resize(width, height)
   tab.visit("/")
   tab
 }
+
+pub fn open_small_phone() -> BrowserTab { open_phone(width: 360, height: 740) }
 
 // Taps a point of the window, whatever is there.
 pub fn tap_at(tab: BrowserTab, spot: Point) {

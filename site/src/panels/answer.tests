@@ -1,9 +1,14 @@
-import test_tabs { css, open_blank_tab, open_tab, wait }
+// Asking the mason, and whatever holds for a fresh plan and a kept one alike.
+import test_tabs { css, open_tab, wait }
 import ../helpers {
-  ask_about, follow_hint, jobs, open_row, places, play_to, promise, text_of, work,
+  ask_about, follow_hint, jobs, keep_for, marked, open_row, open_small_phone, places, play_to,
+  promise, show_kept, start_again, text_of, work,
 }
 
 with test_tabs
+
+const ask = "Ask the mason about these two"
+const show = "Show the kept plan"
 
 test "a plan can be turned down or built, and then he says to wait" {
   tab = open_tab("/")
@@ -24,18 +29,22 @@ test "a plan can be turned down or built, and then he says to wait" {
   expect tab.is_visible("Skip to their meeting")
 }
 
-test "asking stops the clock, puts the tool down, closes the greetings, and changes nothing else" {
+test "asking or showing stops the clock, puts the tool down, closes the greetings, and no more" {
+  is_kept = each(false, true)
   tab = open_tab("/")
-  follow_hint(tab, 1)
+  if is_kept { keep_for(tab, "Bruno & Odile") }
+  work(tab, "Bench", "Build a bench on {if is_kept { "Halfway" } else { "Fig Tree" }} Landing")
   tab.click("Skip to their meeting")
   expect tab.count(css(".greeting")) == 1
   tab.click(each("Play", "Bench"))
   parts = "[role=timer], .stones, .times, .stonework"
   before = (text_of(tab, parts), places(tab))
-  ask_about(tab, "Bruno & Odile")
-  wait(2s)
-  expect tab.count(css(".greeting, .target")) == 0
-  expect (text_of(tab, parts), places(tab)) == before
+  for label in [if is_kept { show } else { ask }, "Keep it for later"] {
+    tab.click(label)
+    wait(2s)
+    expect tab.count(css(".greeting, .target")) == 0
+    expect (text_of(tab, parts), places(tab)) == before
+  }
 }
 
 test "one Undo takes back a whole plan" {
@@ -93,31 +102,25 @@ test "a plan can be asked for and built by keyboard" {
   expect text_of(tab, ".stones") == "2 stones" and tab.is_focused(css(".mason"))
 }
 
-test "on a phone, a tap shows the chalk and the plan together, and another builds it" {
+test "on a phone, a fresh or a kept plan comes into view with its chalk, and a tap builds it" {
   set_time_limit(120s)
-  tab = open_blank_tab()
-  tab.add_touch_screen()
-  tab.resize(360, 740)
-  tab.visit("/")
+  labels: List<Text> = each([ask], [ask, "Keep it for later", show])
+  tab = open_small_phone()
   play_to(tab, 2)
-  tab.tap("Ask the mason about these two")
+  for label in labels { tab.tap(label) }
   (hill, answer) = (tab.bounding_box(css(".scene")), tab.bounding_box(css(".answer")))
   expect hill.y >= 0.0 and hill.y + hill.height <= answer.y and answer.y + answer.height <= 740.0
   expect not tab.overflows_horizontally(css("html"))
+    and not tab.overflows_horizontally(css(".rows"))
   tab.tap("Build it")
-  expect text_of(tab, ".stones, .open .when") == "1 stone | Day 9, tick 2,072"
+  expect text_of(tab, ".stones, .open .when, .kept") == "1 stone | Day 9, tick 2,072"
 }
 
-test "whatever could make a plan stale drops it" {
-  set_time_limit(120s)
-  tab = open_tab("/")
-  follow_hint(tab, 1)
-  tab.click("Skip to their meeting")
-  work(tab, "Landing", "Build Salt Landing")
-  ask_about(tab, "Bruno & Odile")
-  expect tab.is_visible("Build it") and tab.is_visible("If you do that…")
-  expect tab.count(css(".chalk")) == 1
-  match each(
+test "whatever could make a plan stale drops it, and only starting again loses a kept one" {
+  set_time_limit(5m)
+  is_kept = each(false, true)
+  way = each(
+    "Keep it for later",
     "Play",
     "Skip to their meeting",
     "Bench",
@@ -127,16 +130,34 @@ test "whatever could make a plan stale drops it" {
     "restart",
     "reload",
     "other tab",
-  ) {
+  )
+
+  tab = open_tab("/")
+  follow_hint(tab, 1)
+  tab.click("Skip to their meeting")
+  work(tab, "Landing", "Build Salt Landing")
+  if is_kept { keep_for(tab, "Bruno & Odile") }
+  tab.click(if is_kept { show } else { ask })
+  listed = jobs(tab)
+  expect tab.is_visible("Build it") and tab.is_visible("If you do that…")
+  expect tab.count(css(".chalk")) == 1
+  match way {
     "close" => tab.click(css(".names"))
-    "restart" => for label in ["Start again", "Clear the hillside"] { tab.click(label) }
+    "restart" => start_again(tab)
     "reload" => tab.reload()
     "other tab" => open_tab("/").press("4")
     label => tab.click(label)
   }
 
   expect not tab.is_visible("Build it") and tab.is_visible("Who meets when")
-  expect tab.count(css(".chalk")) == 0
+  expect tab.count(css(".chalk")) == 0 and jobs(tab).is_empty()
+  if way == "Keep it for later" or (is_kept and way != "restart") {
+    expect marked(tab) == "Bruno & Odile"
+    show_kept(tab, "Bruno & Odile")
+    expect jobs(tab) == listed
+  } else {
+    expect marked(tab) == ""
+  }
 }
 
 test "once a plan is dropped, the row has its own date again" {

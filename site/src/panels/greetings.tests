@@ -1,5 +1,5 @@
 import test_tabs { BrowserTab, css, open_tab, wait }
-import ../helpers { follow_hint, play_to, text_of }
+import ../helpers { follow_hint, open_row, play_to, text_of }
 
 with test_tabs
 
@@ -28,7 +28,7 @@ test "whichever row is skipped along, the greetings are of just those who have n
   play_to(tab, 2)
   follow_hint(tab, 2)
   row = each("Bruno & Odile", "Bruno & Falco", "Odile & Falco")
-  if text_of(tab, ".open .names") != row { tab.click(css(".names", text: row)) }
+  open_row(tab, row)
   yet_to_meet = css("[aria-label='Yet to meet'] .names")
   while tab.count(yet_to_meet) > 0 {
     before = tab.texts(yet_to_meet)
@@ -45,7 +45,7 @@ test "six greetings come one at a time, earliest first" {
   tab = open_tab("/")
   play_to(tab, 6)
   follow_hint(tab, 6)
-  tab.click(css(".names", text: "Falco & Emil"))
+  open_row(tab, "Falco & Emil")
   tab.click("Skip to their meeting")
   expect text_of(tab, "[role=timer]") == "Day 38 tick 8,937"
   expect read_greetings(tab)

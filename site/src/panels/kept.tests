@@ -1,8 +1,8 @@
 // Keeping the mason's plan for later, and bringing it back.
-import test_tabs { BrowserTab, css, open_blank_tab, open_tab, role, wait }
+import test_tabs { BrowserTab, css, open_tab, role, wait }
 import ../helpers {
-  ask_about, follow_hint, introduce_everyone, jobs, keep_for, marked, open_row, places, play_to,
-  promise, show_kept, text_of, work,
+  ask_about, finish_from, follow_hint, jobs, keep_for, marked, play_to, promise, show_kept,
+  start_again, text_of, work,
 }
 
 with test_tabs
@@ -12,19 +12,6 @@ const fig_tree = "Build a bench on Fig Tree Landing"
 const penny_to_salt = "Build a flight from Penny Landing to Salt Landing"
 const salt_to_saucer = "Build a flight from Salt Landing to Saucer Landing"
 const first_promise = "They'd meet on day 1, tick 22, on Fig Tree Landing, with 2 stones left."
-
-// Plays on by the hints, once a chapter's jobs are done, and gives the ending's count of plans.
-fn finish_from(tab: BrowserTab, chapter: Int) -> Text {
-  introduce_everyone(tab)
-  for next in chapter + 1..=6 {
-    tab.click(css(".story .primary"))
-    follow_hint(tab, next)
-    introduce_everyone(tab)
-  }
-
-  expect tab.has_text(css(".story"), "It took 38 days.")
-  text_of(tab, ".credit")
-}
 
 test "a kept plan outlasts a reload, and is counted once" {
   set_time_limit(5m)
@@ -72,7 +59,7 @@ test "a kept plan outlasts the clock and the tools, but not starting again" {
   expect jobs(tab) == [fig_tree] and promise(tab) == first_promise
   tab.click("Bench")
   expect tab.count(css(".chalk")) == 0 and tab.is_visible("Plan kept")
-  for label in ["Start again", "Clear the hillside"] { tab.click(label) }
+  start_again(tab)
   expect not tab.is_visible("Show the kept plan") and not tab.is_visible("Plan kept")
 }
 
@@ -134,55 +121,6 @@ test "keeping another plan replaces the first" {
   expect jobs(tab) == ["Build a bench on Halfway Landing"]
   tab.click("No thanks")
   expect marked(tab) == ""
-}
-
-test "whatever else clears the chalk leaves the plan kept" {
-  set_time_limit(120s)
-  tab = open_tab("/")
-  follow_hint(tab, 1)
-  tab.click("Skip to their meeting")
-  work(tab, "Landing", "Build Salt Landing")
-  keep_for(tab, first_pair)
-  show_kept(tab, first_pair)
-  kept_jobs = jobs(tab)
-  expect tab.count(css(".chalk")) == 1
-  match each(
-    "Keep it for later",
-    "Play",
-    "Skip to their meeting",
-    "Bench",
-    "Undo",
-    "Welcome Falco",
-    "close",
-    "reload",
-    "other tab",
-  ) {
-    "close" => tab.click(css(".names"))
-    "reload" => tab.reload()
-    "other tab" => open_tab("/").press("4")
-    label => tab.click(label)
-  }
-
-  expect tab.count(css(".chalk")) == 0 and jobs(tab).is_empty() and marked(tab) == first_pair
-  show_kept(tab, first_pair)
-  expect jobs(tab) == kept_jobs
-}
-
-test "showing stops the clock, puts the tool down, closes the greetings, and changes nothing else" {
-  tab = open_tab("/")
-  keep_for(tab, first_pair)
-  work(tab, "Bench", "Build a bench on Halfway Landing")
-  tab.click("Skip to their meeting")
-  expect tab.count(css(".greeting")) == 1
-  tab.click(each("Play", "Bench"))
-  parts = "[role=timer], .stones, .times, .stonework"
-  before = (text_of(tab, parts), places(tab))
-  for label in ["Show the kept plan", "Keep it for later"] {
-    tab.click(label)
-    wait(2s)
-    expect tab.count(css(".greeting, .target")) == 0
-    expect (text_of(tab, parts), places(tab)) == before
-  }
 }
 
 // Asked afresh on tick 23, he'd give a bench on Halfway Landing.
@@ -426,25 +364,6 @@ test "a plan can be kept, shown and built by keyboard" {
   expect tab.is_focused("Build it")
   tab.press("enter")
   expect text_of(tab, ".stones, .kept") == "2 stones" and tab.is_focused(css(".mason"))
-}
-
-test "on a phone, taps keep a plan, bring it back in view with its chalk, and build it" {
-  set_time_limit(120s)
-  tab = open_blank_tab()
-  tab.add_touch_screen()
-  tab.resize(360, 740)
-  tab.visit("/")
-  play_to(tab, 2)
-  for label in ["Ask the mason about these two", "Keep it for later", "Show the kept plan"] {
-    tab.tap(label)
-  }
-
-  (hill, answer) = (tab.bounding_box(css(".scene")), tab.bounding_box(css(".answer")))
-  expect hill.y >= 0.0 and hill.y + hill.height <= answer.y and answer.y + answer.height <= 740.0
-  expect not tab.overflows_horizontally(css("html"))
-    and not tab.overflows_horizontally(css(".rows"))
-  tab.tap("Build it")
-  expect text_of(tab, ".stones, .open .when, .kept") == "1 stone | Day 9, tick 2,072"
 }
 
 test "clicking at random with plans kept breaks nothing" {

@@ -1,5 +1,5 @@
 import test_tabs { css, open_tab, role, wait }
-import ../helpers { drawn_ticks, follow_hint, play_to, text_of, work }
+import ../helpers { drawn_ticks, follow_hint, open_row, play_to, text_of, work }
 
 with test_tabs
 
@@ -95,7 +95,7 @@ test "each strip has the diamonds of its own pair" {
   tab = open_tab("/")
   play_to(tab, 2)
   follow_hint(tab, 2)
-  tab.click(css(".names", text: "Odile & Falco"))
+  open_row(tab, "Odile & Falco")
   expect drawn_ticks(tab, ".open .pair .strip", ".meeting") == [223 - 22, 482 - 22]
   expect tab.count(css(".meeting")) == 2
 }
@@ -105,7 +105,7 @@ test "a row names whichever of the two has been cut off" {
   play_to(tab, 3)
   work(tab, "Take down", "Take down Salt Landing")
   for names in ["Odile & Falco", "Falco & Ines"] {
-    tab.click(css(".names", text: names))
+    open_row(tab, names)
     expect text_of(tab, ".explanation")
       == "Falco is staying home until there are stairs for the whole round."
   }

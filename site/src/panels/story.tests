@@ -1,5 +1,8 @@
 import test_tabs { css, open_tab, role, wait }
-import ../helpers { ask_about, follow_hint, introduce_everyone, play_to, text_of, work }
+import ../helpers {
+  ask_about, finish_from, follow_hint, introduce_everyone, open_row, play_to, text_of,
+  welcome_newcomer, work,
+}
 
 with test_tabs
 
@@ -26,7 +29,7 @@ test "a newcomer brings the stones that were promised, and stays home until ther
   expect text_of(tab, ".home:not(.vacant) text") == "Bruno | Odile | Falco"
   expect text_of(tab, ".blocked") == "No way from the net loft to the market"
   expect text_of(tab, "[aria-label='Yet to meet'] .names") == "Bruno & Falco | Odile & Falco"
-  tab.click(css(".names", text: "Odile & Falco"))
+  open_row(tab, "Odile & Falco")
   expect tab.is_visible("Falco is staying home until there are stairs for the whole round.")
 }
 
@@ -68,7 +71,7 @@ test "the hints win the game, in as many days as the mason says" {
   expect tab.count(css(".lantern")) > 0
 
   // Life goes on afterward, and doesn't change the result.
-  tab.click(css(".names", text: "Odile & Ines"))
+  open_row(tab, "Odile & Ines")
   tab.click("Skip to their meeting")
   expect text_of(tab, "[role=timer] strong") == "Day 42"
   expect tab.has_text(css(".story"), "It took {chapters.masons_days} days.")
@@ -83,7 +86,7 @@ test "a tick that's lost as each later chapter opens makes the hints quicker" {
     wait(300ms)
     follow_hint(tab, chapter)
     introduce_everyone(tab)
-    if chapter < 6 { tab.click(css(".story .primary")) }
+    if chapter < 6 { welcome_newcomer(tab) }
   }
 
   expect tab.texts(role(:timer)) == ["Day 26 tick 6,205"]
@@ -116,15 +119,7 @@ test "the ending counts the plans that were shown before the win, built or not" 
   // He only says to wait, which is no plan.
   ask_about(tab, "Bruno & Odile")
   tab.reload()
-  introduce_everyone(tab)
-  for chapter in 2..=6 {
-    tab.click(css(".story .primary"))
-    follow_hint(tab, chapter)
-    introduce_everyone(tab)
-  }
-
-  expect tab.has_text(css(".story"), "It took 38 days.")
-  expect text_of(tab, ".credit") == "He showed you 2 plans."
+  expect finish_from(tab, 1) == "He showed you 2 plans."
   ask_about(tab, "Falco & Ines")
   expect tab.is_visible("Build it") and text_of(tab, ".credit") == "He showed you 2 plans."
 }

@@ -1,9 +1,25 @@
 import json
 import test_tabs { BrowserTab, css, open_blank_tab, open_tab, role, wait }
-import ../helpers { ask_about, follow_hint, keep_for, marked, play_to, show_kept, text_of, work }
+import ../helpers {
+  ask_about, follow_hint, keep_for, marked, open_row, play_to, show_kept, start_again, text_of,
+  work,
+}
 import ../rules/residents { Pair }
 
 with test_tabs
+
+fn saved_text(tab: BrowserTab) -> Text {
+  tab.stored(:unsent, "village") else panic("nothing was saved")
+}
+
+fn reload_with(tab: BrowserTab, text: Str) {
+  tab.store(:unsent, "village", text, is_heard: false)
+  tab.reload()
+}
+
+fn edit_save(tab: BrowserTab, part: Str, edited: Str) {
+  reload_with(tab, saved_text(tab).replace(part, edited))
+}
 
 test "a reload keeps the village, the friendships and every forecast, and waits for Play" {
   tab = open_tab("/")
@@ -78,13 +94,12 @@ test "a reload keeps a later meeting too, and doesn't count it again" {
 test "Start again asks first, and then clears everything for good" {
   tab = open_tab("/")
   play_to(tab, 2)
-  tab.click(css(".names", text: "Odile & Falco"))
+  open_row(tab, "Odile & Falco")
   follow_hint(tab, 2)
   tab.click("Start again")
   tab.press("escape")
   expect tab.count(css(".neighbor")) == 3
-  tab.click("Start again")
-  tab.click("Clear the hillside")
+  start_again(tab)
   expect tab.is_disabled("Undo") and tab.count(css(".target")) == 0
   tab.reload()
   expect text_of(tab, ".stones, .names, .when") == "4 stones | Bruno & Odile | Never"
@@ -96,16 +111,14 @@ test "a running tab follows work done in another, and doesn't overwrite it" {
   play_to(second, 2)
   wait(10s)
   expect first.texts(role(:timer)) == ["Day 1 tick 22"] and first.count(css(".neighbor")) == 3
-  first.click(css(".names", text: "Odile & Falco"))
-  second.click("Start again")
-  second.click("Clear the hillside")
+  open_row(first, "Odile & Falco")
+  start_again(second)
   expect text_of(first, ".names") == "Bruno & Odile"
 }
 
 test "a save that makes no sense gives a new game" {
   tab = open_tab("/")
-  tab.store(:unsent, "village", each("not JSON", `{"tick": 9}`), is_heard: false)
-  tab.reload()
+  reload_with(tab, each("not JSON", `{"tick": 9}`))
   expect text_of(tab, ".stones, [role=timer]") == "4 stones | Day 1 tick 0"
 }
 
@@ -119,9 +132,7 @@ test "a save with a figure that no play could reach gives a new game" {
 
   tab = open_tab("/")
   follow_hint(tab, 1)
-  saved = tab.stored(:unsent, "village") else panic("nothing was saved")
-  tab.store(:unsent, "village", saved.replace(figure, edited), is_heard: false)
-  tab.reload()
+  edit_save(tab, figure, edited)
   tab.press("n")
   expect text_of(tab, ".stones, [role=timer]") == "4 stones | Day 1 tick 0"
 }
@@ -133,9 +144,7 @@ test "a bench that can't stand is left out of a save, and one off the map gives 
   tab = open_tab("/")
   work(tab, "Landing", "Build Salt Landing")
   follow_hint(tab, 1)
-  saved = tab.stored(:unsent, "village") else panic("nothing was saved")
-  tab.store(:unsent, "village", saved.replace(`"bench":33`, "\"bench\":{site}"), is_heard: false)
-  tab.reload()
+  edit_save(tab, `"bench":33`, "\"bench\":{site}")
   wait(1100ms)
   expect text_of(tab, ".stonework .new, .stones, [role=timer]") == after_a_second
 }
@@ -252,21 +261,16 @@ test "a game that an earlier version saved is carried on" {
 
 const full_save = `{"tick":22,"built":[{"bench":33}],"beats":[{"leg":0,"place":{"landing":33},"elapsed":0},{"leg":0,"place":{"landing":33},"elapsed":3}],"meeting_counts":[1],"last_introduction":22,"serial":7,"plans_shown":3,"kept_plans":[[{"first":"baker","second":"widow"},[{"take_down":{"bench":33}}]]]}`
 
-fn open_save(text: Str) -> BrowserTab {
-  tab = open_tab("/")
-  tab.store(:unsent, "village", text, is_heard: false)
-  tab.reload()
-  tab
-}
-
 test "a save is written back just as it was read, but for its serial" {
-  tab = open_save(full_save)
+  tab = open_tab("/")
+  reload_with(tab, full_save)
   tab.press("4")
   expect tab.stored(:unsent, "village") == full_save.replace(`"serial":7`, `"serial":8`)
 }
 
 test "a kept plan that's been edited to have no jobs can still be thrown away" {
-  tab = open_save(full_save.replace(`{"take_down":{"bench":33}}`, ""))
+  tab = open_tab("/")
+  reload_with(tab, full_save.replace(`{"take_down":{"bench":33}}`, ""))
   show_kept(tab, "Bruno & Odile")
   expect text_of(tab, ".answer h4, .answer p")
     == "His plan for Bruno & Odile, as you kept it | All of it is done already."
@@ -274,9 +278,7 @@ test "a kept plan that's been edited to have no jobs can still be thrown away" {
   expect marked(tab) == ""
 }
 
-fn last_save(tab: BrowserTab) -> Saved {
-  json.decode<Saved>(tab.stored(:unsent, "village") else panic("nothing was saved"))
-}
+fn last_save(tab: BrowserTab) -> Saved { json.decode<Saved>(saved_text(tab)) }
 
 fn plans_saved(tab: BrowserTab) -> Int { last_save(tab).notebook.value.plans_shown }
 
@@ -289,8 +291,7 @@ test "each showing of a plan counts once, and only starting again lowers the cou
   expect plans_saved(tab) == 1
   ask_about(tab, "Bruno & Odile")
   expect plans_saved(tab) == 2
-  tab.click("Start again")
-  tab.click("Clear the hillside")
+  start_again(tab)
   expect plans_saved(tab) == 0
 }
 
@@ -356,8 +357,6 @@ test "a save from before plans could be kept has none, and a kept plan that's of
   tab = open_tab("/")
   keep_for(tab, "Bruno & Odile")
   work(tab, "Landing", "Build Salt Landing")
-  saved = tab.stored(:unsent, "village") else panic("nothing was saved")
-  tab.store(:unsent, "village", saved.replace(part, edited), is_heard: false)
-  tab.reload()
+  edit_save(tab, part, edited)
   expect text_of(tab, ".stones, .kept") == "3 stones"
 }
