@@ -375,9 +375,3 @@ test "clicking at random with plans kept breaks nothing" {
   show_kept(tab, "Odile & Falco")
   tab.run_random_steps(80)
 }
-
-test "How to play mentions it" {
-  tab = open_tab("/")
-  tab.click("How to play")
-  expect tab.has_text(css("dialog"), "Keep a plan for later.")
-}

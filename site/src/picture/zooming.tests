@@ -165,3 +165,16 @@ test "a double click anywhere else still zooms, even just after a job" {
   press_twice(tab, false, [spot, spot])
   expect not shows_whole_hill(tab)
 }
+
+test "with the picture zoomed in, a click builds and a drag doesn't" {
+  tab = open_tab("/")
+  tab.resize(1440, 840)
+  tab.click("Bench")
+  tab.click("Zoom in")
+  wait(1s)
+  tab.drag(fig_tree, "Build a bench on Halfway Landing")
+  expect text_of(tab, ".stones") == "4 stones"
+  wait(1s)
+  tab.click(fig_tree)
+  expect text_of(tab, ".stones, .when") == "2 stones | Day 1, tick 22"
+}

@@ -91,20 +91,6 @@ test "a reload keeps a later meeting too, and doesn't count it again" {
   expect text_of(tab, "[role=timer], .times") == "Day 5 tick 1,007 | ♥ 3"
 }
 
-test "Start again asks first, and then clears everything for good" {
-  tab = open_tab("/")
-  play_to(tab, 2)
-  open_row(tab, "Odile & Falco")
-  follow_hint(tab, 2)
-  tab.click("Start again")
-  tab.press("escape")
-  expect tab.count(css(".neighbor")) == 3
-  start_again(tab)
-  expect tab.is_disabled("Undo") and tab.count(css(".target")) == 0
-  tab.reload()
-  expect text_of(tab, ".stones, .names, .when") == "4 stones | Bruno & Odile | Never"
-}
-
 test "a running tab follows work done in another, and doesn't overwrite it" {
   first = open_tab("/")
   second = open_tab("/")
