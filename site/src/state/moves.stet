@@ -21,7 +21,7 @@ import ./session
 const ticks_between_saves = 20
 
 // Every move drops the mason's answer, and some close the greetings too. A job isn't listed, since
-// picking up its tool has done both. Otherwise greetings only go by being read or growing old.
+// picking up its tool has done both. How greetings take turns and expire is in greetings.stet.
 table Move      | closes_greetings: Bool {
   play_or_pause | false
   skip          | false
