@@ -4,6 +4,22 @@ import ./rules/residents { Resident }
 
 with test_tabs
 
+test "the first introduction goes as README.md says, however long the page has been open" {
+  set_time_limit(120s)
+  (waited, day, tick) = each((0s, 1, 22), (4300ms, 1, 22), (4700ms, 4, 790))
+  tab = open_tab("/")
+  wait(waited)
+  expect text_of(tab, ".stones, .names, .when") == "4 stones | Bruno & Odile | Never"
+  tab.click("Bench")
+  tab.click("Build a bench on Fig Tree Landing")
+  expect text_of(tab, ".stones, .when") == "2 stones | Day {day}, tick {tick}"
+  tab.click("Skip to the next introduction")
+  expect text_of(tab, "[role=timer]") == "Day {day} tick {tick}"
+  expect tab.is_visible("Bruno meets Odile")
+  tab.click("Welcome Falco")
+  expect text_of(tab, ".story > small, .stones") == "Chapter 2 of 6 | 8 stones"
+}
+
 test "the clock never runs behind a dialog, whichever button opens one" {
   set_time_limit(120s)
   tab = open_tab("/")

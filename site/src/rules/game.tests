@@ -25,6 +25,16 @@ test "a bench keeps the widow until the baker comes" {
   expect game.times_met(baker_and_widow) > 1 and game.last_introduction == 22
 }
 
+// Until something is built, every day goes like the first.
+test "that bench gives them a date whenever it's built" {
+  tick = each(0..=ticks_per_day)
+  var game = Game()
+  game.run_until(tick)
+  expect game.rebuild(from_pieces([:bench(33)]))
+  date = game.forecast(baker_and_widow) else panic("they have no date")
+  expect (date == 22) == (tick < 22)
+}
+
 test "rebuilding in the middle of a chat doesn't count it twice" {
   var game = Game()
   expect game.rebuild(from_pieces([:bench(33)]))
